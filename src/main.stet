@@ -1,0 +1,41 @@
+// TOKENS=NAME:TOKEN,… relay --listen HOST:PORT --leader NAME
+//
+// A voice relay for one gathering. README.md describes its protocol.
+
+import cli
+import net
+import tasks
+import server/config
+import server/listener
+import ./gathering
+import ./protocol
+import ./talk { Shared }
+
+data Options is cli.Cli {
+  listen: net.Address,  // where members connect
+  leader: Text,         // which of the names in TOKENS leads the gathering
+}
+
+fn main() {
+  Options { listen: address, leader } = cli.read<Options>("relay")
+  tokens = config.tokens_from_env("TOKENS")
+  if not tokens.names().all(name => protocol.is_name(name)) {
+    fail config.exit_error(2, "each name in TOKENS has to be one word")
+  }
+
+  if not tokens.has(leader) {
+    fail config.exit_error(2, "--leader has to be a name in TOKENS")
+  }
+
+  with Shared = gathering.share(gathering.Gathering.new(leader)) {
+    has_listened = listener.serve(
+      address.host,
+      address.port,
+      talk.options,
+      port => Console.line("listening on {address.line_with_port(port)}"),
+      connection => talk.handle_connection(edit connection, tokens),
+      talk.send_goodbye,
+    )
+    if not has_listened { tasks.quit(1) }
+  }
+}

@@ -1,0 +1,84 @@
+// All that has been said so far, as numbered frames, and where its pauses are.
+import shared_state { Table, Visitor }
+import ./sound { Samples }
+
+// A trimmed pause keeps its first 200 ms and its last 100 ms. That saves the soft ends of words,
+// which may not be judged as speech, and keeps sentences apart.
+const kept_at_start = 10
+const kept_at_end = 5
+
+pub data Voice { speaker: Text, samples: Frozen<Samples>, holds_speech: Bool }
+
+pub data Frame {
+  voice: Voice?,    // none if nobody was sending
+  is_marked: Bool,  // whether the leader had marked this moment for prayer
+}
+
+pub fn Frame.holds_speech(self) -> Bool { @voice is some(voice) and voice.holds_speech }
+
+pub fn Frame.is_from(self, name: Str) -> Bool { @voice is some(voice) and voice.speaker == name }
+
+pub fn Frame.is_pause(self) -> Bool {
+  claim result == not (@is_marked or (@voice is some(voice) and voice.holds_speech))
+
+  not @holds_speech() and not @is_marked
+}
+
+type Entry {
+  frame: Frame,
+  pause_length: Size,  // how many frames in a row have been a pause, up to and including this one
+}
+
+pub type Recording { entries: Table<Int, Entry> = Table() }
+  claim every number: Int { @entries.has(number) == (0 <= number < @entries.size()) }
+  claim every number in 0..@entries.size() {
+    every earlier in 0..=number {
+      if number - earlier < @entries.at(number).pause_length {
+        @entries.at(earlier).frame.is_pause()
+      }
+    }
+  }
+
+pub fn Recording.new() -> Recording { Recording {} }
+
+pub fn Recording.visit_tables(edit self, edit visitor: Visitor) { @entries.visit(edit visitor) }
+
+pub fn Recording.size(self) -> Size { @entries.size() }
+
+pub fn Recording.frame(self, number: Int) -> read Frame { @entries.at(number).frame }
+
+pub spec fn Recording.continues(self, earlier: Recording) -> Bool {
+  @size() >= earlier.size()
+    and every number in 0..earlier.size() { @frame(number) == earlier.frame(number) }
+}
+
+pub fn Recording.append(edit self, take frame: Frame) {
+  claim @continues(old self)
+  claim @size() == old @size() + 1 and @frame(old @size()) == old frame
+
+  pause_before: Size = @entries.get(@size() - 1)?.pause_length else 0
+  pause_length: Size = if frame.is_pause() { pause_before + 1 } else { 0 }
+  @entries.put(@size(), Entry { frame, pause_length })
+}
+
+// What becomes of a frame for someone who's catching up. The newest frames of a long pause are
+// undecided, since they'll be kept if a word follows at once.
+pub type Fate = kept | trimmed | undecided
+
+pub fn Recording.fate(self, number: Size) -> Fate {
+  require number < @size()
+
+  claim result is :kept or @frame(number).is_pause()
+
+  // An undecided frame never holds up a word or a prayer.
+  claim if result is :undecided {
+    every later in number..@size() { @frame(later).is_pause() }
+  }
+
+  frames_ahead = min(kept_at_end, @size() - 1 - number)
+  if @entries.at(number + frames_ahead).pause_length <= kept_at_start + frames_ahead {
+    return :kept
+  }
+
+  if frames_ahead == kept_at_end { :trimmed } else { :undecided }
+}

@@ -1,0 +1,116 @@
+// One listener's private place in the recording.
+//
+// A frame that has been sent may still be on its way, or waiting to be played. So the place only
+// moves past it when the listener confirms that they've heard it.
+import ./recording { Recording }
+
+pub const max_unconfirmed = 50  // 1 s
+
+// A listener is live once they're within 0.3 s of the present, and until they trail it by over
+// 1.5 s. The gap between the two keeps a network's jitter from switching them back and forth.
+const caught_up_lag = 15
+const max_live_lag = 75
+
+pub type Place {
+  pub readonly next: Size = 0,                // the first frame that hasn't been sent or skipped
+  pub readonly unconfirmed: List<Size> = [],  // the frames that have been sent but not yet heard
+  has_caught_up: Bool = false,
+}
+  claim is_rising(@unconfirmed)
+  claim every number in @unconfirmed { number < @next }
+
+pub spec fn is_rising(numbers: [Size]) -> Bool {
+  every later in 0..numbers.size {
+    every earlier in 0..later { numbers[earlier] < numbers[later] }
+  }
+}
+
+// Whether a listener has to be sent this frame, because it holds speech or is marked for prayer.
+// Nobody is sent their own voice.
+pub spec fn is_owed(frame: recording.Frame, name: Str) -> Bool {
+  match frame.voice {
+    some(voice) => voice.speaker != name and (voice.holds_speech or frame.is_marked)
+    none => frame.is_marked
+  }
+}
+
+pub fn Place.at_start() -> Place {
+  claim result.next == 0 and result.unconfirmed.is_empty()
+
+  Place {}
+}
+
+// The first frame that the listener may have yet to hear.
+pub fn Place.position(self) -> Size { @unconfirmed.first() else @next }
+
+pub fn Place.lag(self, recorded: Recording) -> Int { recorded.size() - @position() }
+
+pub fn Place.is_live(self, recorded: Recording) -> Bool {
+  @lag(recorded) <= if @has_caught_up { max_live_lag } else { caught_up_lag }
+}
+
+// Moves on through the recording, and returns the numbers of up to `limit` frames to send.
+pub fn Place.advance(edit self, recorded: Recording, name: Str, limit: Int) -> List<Size> {
+  // **Once and in order.**
+  claim is_rising(result) and @next >= old @next
+  claim every number in result { old @next <= number < @next and number < recorded.size() }
+  claim @unconfirmed == old @unconfirmed + result
+
+  // **No word and no marked silence is skipped.**
+  claim every number in old @next..@next {
+    if is_owed(recorded.frame(number), name) { result.has(number) }
+  }
+
+  // Nor is one held back, unless the listener has been sent all that they can take.
+  claim if result.size < limit and @unconfirmed.size < max_unconfirmed {
+    every number in @next..recorded.size() { not is_owed(recorded.frame(number), name) }
+  }
+
+  // **Nothing is trimmed for a live listener.**
+  claim if (old self).is_live(recorded) {
+    every number in old @next..@next { result.has(number) or recorded.frame(number).is_from(name) }
+  }
+
+  is_live = @is_live(recorded)
+  room = min(limit, max_unconfirmed - @unconfirmed.size)
+  var numbers = List<Size>(), next = @next
+  while next < recorded.size() {
+    if not recorded.frame(next).is_from(name) {
+      fate: recording.Fate = if is_live { :kept } else { recorded.fate(next) }
+      match fate {
+        :kept if numbers.size < room => numbers.push(next)
+        :kept | :undecided => break
+        :trimmed => {}
+      }
+    }
+
+    next += 1
+  }
+
+  @next = next
+  @unconfirmed.extend(numbers)
+  @has_caught_up = is_live
+  numbers
+}
+
+// Notes that the listener has heard frame `last_heard`, and those that were sent before it. Returns
+// false if they haven't been sent that far.
+pub fn Place.confirm(edit self, last_heard: Size) -> Bool {
+  claim result == (last_heard < old @next)
+  claim @next == old @next and @position() >= old @position()
+  claim every number: Size {
+    @unconfirmed.has(number)
+      == ((old @unconfirmed).has(number) and (number > last_heard or not result))
+  }
+
+  if last_heard >= @next { return false }
+  @unconfirmed.retain(number => number > last_heard)
+  true
+}
+
+// Goes back to the first frame that wasn't confirmed, since the rest went with a lost connection.
+pub fn Place.rewind(edit self) {
+  claim @next == old @position() and @unconfirmed.is_empty()
+
+  self = Place { next: @position() }
+}

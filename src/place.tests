@@ -1,0 +1,97 @@
+import ./helpers { frame_of, recording_of }
+
+fn numbers(from: Size, to: Size) -> List<Size> {
+  List.filled_by(to - from, index => Size(from + index))
+}
+
+test "a latecomer starts at the beginning, and skips the middle of a pause" {
+  recorded = recording_of("SS" + ".".repeat(100) + "S")
+  var place = Place.at_start()
+  expect place.advance(recorded, "ann", 50) == numbers(0, 12) + numbers(97, 103)
+}
+
+test "a listener is live only once they've heard what was sent" {
+  recorded = recording_of("S".repeat(40))
+  var place = Place.at_start()
+  expect place.advance(recorded, "ann", 50) == numbers(0, 40)
+  expect place.confirm(23) and not place.is_live(recorded)
+  expect place.confirm(24) and place.is_live(recorded)
+}
+
+test "a live listener hears a whole pause, until they trail by over a second and a half" {
+  var place = Place.at_start()
+  expect place.advance(recording_of(""), "ann", 50).is_empty()
+
+  var slower = copy place
+  expect place.advance(recording_of(".".repeat(75)), "ann", 50) == numbers(0, 50)
+  expect slower.advance(recording_of(".".repeat(76)), "ann", 50) == numbers(0, 10)
+}
+
+test "only a second of sound is sent ahead, and only what was sent can be confirmed" {
+  recorded = recording_of("S".repeat(200))
+  var place = Place.at_start()
+  expect place.advance(recorded, "ann", 1000) == numbers(0, 50)
+  expect not place.confirm(50)
+  expect place.advance(recorded, "ann", 1000).is_empty()
+  expect place.confirm(2)
+  expect place.advance(recorded, "ann", 1000) == numbers(50, 53)
+}
+
+test "nobody is sent their own voice" {
+  var place = Place.at_start()
+  expect place.advance(recording_of("SAAS"), "ann", 50) == [0, 3]
+}
+
+table Sound  | symbol: u8 {
+  speech     | 'S'
+  own_speech | 'A'
+  quiet      | ','
+  silence    | '.'
+  prayer     | 'P'
+}
+
+type Count = Int where 0 <= it <= 60
+type Step = record(Sound, Count) | send(Count) | play(Count) | lose_connection
+
+// Ann's device, with the frames that it has yet to play.
+type Player { place: Place = Place.at_start(), buffer: List<Size> = [], played: List<Size> = [] }
+
+fn Player.play(edit self, count: Int) {
+  for _ in 0..min(count, @buffer.size) {
+    number = @buffer.remove(0)
+    @played.push(number)
+    expect @place.confirm(number)
+  }
+}
+
+test "each word and marked silence is played once and in order, whatever happens" (
+  steps: List<Step>,
+) {
+  var recorded = Recording.new(), owed = List<Size>(), player = Player {}
+  for step in steps {
+    match step {
+      :record(sound, count) => {
+        for _ in 0..count {
+          if sound is :speech | :prayer { owed.push(recorded.size()) }
+          recorded.append(frame_of(sound.symbol))
+        }
+      }
+      :send(count) => player.buffer.append(player.place.advance(recorded, "ann", count))
+      :play(count) => player.play(count)
+      :lose_connection => {
+        player.buffer.clear()
+        player.place.rewind()
+      }
+    }
+  }
+
+  loop {
+    player.play(player.buffer.size)
+    player.buffer = player.place.advance(recorded, "ann", 50)
+    if player.buffer.is_empty() { break }
+  }
+
+  expect player.played.is_sorted() and Set.of(player.played).size == player.played.size
+  expect Set.of(player.played).has_all(Set.of(owed))
+  expect player.place.is_live(recorded)
+}

@@ -1,0 +1,40 @@
+// Keeps the recording in step with the clock. A voice is recorded as it arrives, and silence fills
+// the time that no voice covers.
+import rate_limit { Bucket, BucketLimit }
+import ./sound { frame_duration }
+
+// How late a speaker's next frame may be before silence is recorded. Without this, a network's
+// jitter would put gaps in their words.
+const grace_period = 200ms
+
+// A voice comes at the pace of real time, though a network may deliver two seconds of it at once.
+const voice_pace = BucketLimit { n: 1, per: frame_duration, burst: 100 }
+
+pub type Timekeeper {
+  recorded_until: MonotonicTime,
+  allowance: Bucket,
+  expects_voice: Bool = false,
+}
+
+pub fn Timekeeper.new(now: MonotonicTime) -> Timekeeper {
+  Timekeeper { recorded_until: now, allowance: Bucket.full(voice_pace, now) }
+}
+
+// Accounts for one frame of a voice, or returns false if it's coming too fast.
+pub fn Timekeeper.admit_voice(edit self, now: MonotonicTime) -> Bool {
+  if @allowance.try_take(voice_pace, now) is not :allowed { return false }
+  @recorded_until += frame_duration
+  @expects_voice = true
+  true
+}
+
+// Accounts for the silence that's due, and returns its number of frames.
+pub fn Timekeeper.take_silence(edit self, now: MonotonicTime) -> Size {
+  gap = now - @recorded_until
+  if gap < (if @expects_voice { grace_period } else { frame_duration }) { return 0 }
+
+  count = gap / frame_duration
+  @recorded_until += frame_duration * count
+  @expects_voice = false
+  count
+}

@@ -1,29 +1,125 @@
-// The gathering that all connections share, and its rules.
+// The gathering that all connections share, and its rules. A change runs on a draft, so one that's
+// refused leaves nothing behind.
 import shared_state { SharedState, Table, Visitor }
+import ./place { Place }
+import ./recording { Frame, Recording }
+import ./refusal { Refusal }
+import ./sound
+import ./timekeeper { Timekeeper }
+import ./update { NumberedFrame, Phase, Standing, Update, View }
+
+// A gathering ends by itself at this length, which bounds the relay's memory.
+const max_frames = 4h / sound.frame_duration
+
+pub type Command = heard(Size) | lead(Direction)
+
+// What only the leader may do.
+pub type Direction = begin | end
 
 // One connection of a member's. Their newest session replaces any earlier one.
 pub data Session { name: Text, number: Int }
 
-type Member { session_count: Int = 0 }
+type Member { place: Place = Place.at_start(), session_count: Int = 0 }
 
-pub type Gathering { leader: Text, members: Table<Text, Member> = Table() }
+pub type Gathering {
+  leader: Text,
+  timekeeper: Timekeeper? = none,  // none until the gathering begins
+  was_ended: Bool = false,
+  recorded: Recording = Recording.new(),
+  members: Table<Text, Member> = Table(),
+}
+  // What has been said is never changed or lost.
+  claim every method { @recorded.continues(old @recorded) }
 
 pub fn Gathering.new(leader: Str) -> Gathering { Gathering { leader } }
 
-fn Gathering.visit_tables(edit self, edit visitor: Visitor) { @members.visit(edit visitor) }
+fn Gathering.visit_tables(edit self, edit visitor: Visitor) {
+  @recorded.visit_tables(edit visitor)
+  @members.visit(edit visitor)
+}
 
 pub fn share(take gathering: Gathering) -> SharedState<Gathering> {
   shared_state.new(gathering, Gathering.visit_tables)
 }
 
+fn Gathering.phase(self) -> Phase {
+  if @timekeeper is none { return :waiting }
+  if @was_ended or @recorded.size() >= max_frames { :ended } else { :open }
+}
+
 // ## Coming and going
 
-pub fn Gathering.join(edit self, name: Str) -> Session {
+// A member who has been here before resumes where they left off. `last_heard` stands in for any
+// confirmation that was lost with their last connection.
+pub fn Gathering.join(edit self, name: Str, last_heard: Size? = none) -> Session fails Refusal {
   edit member = @members.get_or_insert(name, Member {})
+  if last_heard is some(number) and not member.place.confirm(number) { fail :not_sent }
+  member.place.rewind()
   member.session_count += 1
   Session { name, number: member.session_count }
 }
 
-pub fn Gathering.is_current(self, session: Session) -> Bool {
+fn Gathering.is_current(self, session: Session) -> Bool {
   @members.at(session.name).session_count == session.number
+}
+
+// ## Commands
+
+pub fn Gathering.run(edit self, session: Session, command: Command, now: MonotonicTime)
+    fails Refusal {
+  claim if command is :lead(_) and session.name != old @leader {
+    fails and identical(self, old self)
+  }
+
+  if not @is_current(session) { fail :replaced }
+  name = session.name
+  match command {
+    :heard(number) => if not @members.at_to_edit(name).place.confirm(number) { fail :not_sent }
+    :lead(direction) => {
+      if name != @leader { fail :not_leader }
+      @follow(direction, now)
+    }
+  }
+}
+
+fn Gathering.follow(edit self, direction: Direction, now: MonotonicTime) fails Refusal {
+  if direction is not :begin and @phase() is not :open { fail :not_open }
+  match direction {
+    :begin => {
+      if @phase() is not :waiting { fail :already_begun }
+      @timekeeper = Timekeeper.new(now)
+    }
+    :end => @was_ended = true
+  }
+}
+
+// ## The passing of time
+
+pub fn Gathering.tick(edit self, now: MonotonicTime) { @record_silence(now) }
+
+fn Gathering.record_silence(edit self, now: MonotonicTime) {
+  if @was_ended { return }
+  edit keeper = @timekeeper else return
+  count = min(keeper.take_silence(now), max_frames - @recorded.size())
+  for _ in 0..count { @recorded.append(Frame { voice: none, is_marked: false }) }
+}
+
+// ## Listening
+
+// Returns what to send a listener next, with up to `limit` frames, or none if their session has
+// been replaced.
+pub fn Gathering.deliver(edit self, session: Session, limit: Int) -> Update? {
+  if not @is_current(session) { return none }
+  numbers = @members.at_to_edit(session.name).place.advance(@recorded, session.name, limit)
+  frames = numbers.map(number => NumberedFrame { number, frame: @recorded.frame(number) })
+  Update { view: @view(session.name), frames }
+}
+
+fn Gathering.view(self, name: Str) -> View {
+  View { phase: @phase(), standing: @standing(@members.at(name)) }
+}
+
+fn Gathering.standing(self, member: Member) -> Standing {
+  if @phase() is :ended and member.place.lag(@recorded) == 0 { return :finished }
+  if member.place.is_live(@recorded) { :live } else { :behind }
 }

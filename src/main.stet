@@ -35,6 +35,7 @@ fn main() {
       port => Console.line("listening on {address.line_with_port(port)}"),
       connection => talk.handle_connection(edit connection, tokens),
       talk.send_goodbye,
+      background: talk.keep_time,
     )
     if not has_listened { tasks.quit(1) }
   }

@@ -1,5 +1,5 @@
 // These tests run the real main on a simulated network and clock.
-import server/scenarios { checkpoint, send_sigterm, write_bytes }
+import server/scenarios { checkpoint, send_sigterm, wait, write_bytes }
 
 with scenarios
 
@@ -52,5 +52,40 @@ test "a shutdown says goodbye, and doesn't wait for listeners" {
     expect since.exit_codes() == [0]
     expect checkpoint().at - since.at < 1000
     expect receive("ann") == "bye stopping\n"
+  })
+}
+
+// The numbers of the frames among some lines.
+fn frame_numbers(lines: Str) -> List<Int> {
+  lines.lines().filter_map(line => (try line.strip_prefix("frame ")).cut(' ').0.to_int())
+}
+
+test "the leader begins the gathering and ends it, once" {
+  with_relay(() => {
+    expect join("lee").contains("gathering waiting\n")
+    _ = join("ann")
+    expect send("ann", "begin\n") == "refused not_leader\n"
+    expect send("lee", "end\n") == "refused not_open\n"
+
+    _ = send("lee", "begin\n")
+    _ = send("lee", "end\n")
+    lines = receive("ann")
+    expect lines.starts_with("gathering open\nframe 0 pause\nframe 1 pause\n")
+    expect lines.contains("gathering ended\n")
+    expect send("ann", "heard {frame_numbers(lines).size - 1}\n") == "you finished\n"
+    expect send("lee", "begin\n") == "refused already_begun\n"
+  })
+}
+
+test "a listener who reconnects resumes after the last frame that they heard" {
+  with_relay(() => {
+    _ = join("lee")
+    _ = send("lee", "begin\n")
+    wait(5s)
+    expect send("lee", "heard 2\nheard 999\n").contains("refused not_sent\n")
+    expect frame_numbers(send("second", "join secret-token-of-lee\n")).first() == 3
+    expect frame_numbers(send("third", "join secret-token-of-lee 6\n")).first() == 7
+    expect send("fourth", "join secret-token-of-lee 999\n") == "bye not_sent\n"
+    expect not receive("third").contains("bye")
   })
 }

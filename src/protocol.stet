@@ -1,16 +1,60 @@
 // The lines that clients send and receive.
+import codec
+import ./gathering { Command, Direction }
+import ./refusal { Refusal }
+import ./update { NumberedFrame, Update, View }
 
 // A name is sent as one word of a line.
 pub fn is_name(name: Str) -> Bool { not name.is_empty() and name.bytes.all(byte => byte > ' ') }
 
 expect is_name("Zoë") and not is_name(each("", "ann lee", "ann\n"))
 
+// ## From a client
+
 // A connection's first line.
-pub data Join { token: Text }
+pub data Join { token: Text, last_heard: Size? }
 
 pub fn parse_join(line: [u8]) -> Join? {
   match (try line.utf8()).words().list() {
-    ["join", token] => Join { token }
+    ["join", token] => Join { token, last_heard: none }
+    ["join", token, number] => Join { token, last_heard: try parse_frame_number(number) }
     else => none
   }
+}
+
+pub fn parse_command(line: [u8]) -> Command? {
+  match (try line.utf8()).words().list() {
+    ["heard", number] => :heard(try parse_frame_number(number))
+    [word] => :lead(try Direction.from_name(word))
+    else => none
+  }
+}
+
+fn parse_frame_number(word: Str) -> Size? { Size.of(try word.parse_digits(10)) }
+
+// ## To a client
+
+pub fn refusal_line(reason: Refusal) -> Text { "refused {reason.name}\n" }
+
+// Returns what has changed since the listener was `told`, and then the frames.
+pub fn update_lines(latest: Update, told: View?) -> Text {
+  var lines = if told == latest.view { "" } else { changed_lines(latest.view, told) }
+  for numbered in latest.frames { lines.add(frame_line(numbered)) }
+  lines
+}
+
+fn changed_lines(view: View, told: View?) -> Text {
+  known = told.map(earlier => view_lines(earlier)) else []
+  view_lines(view).filter(line => not known.has(line)).join("")
+}
+
+fn view_lines(view: View) -> List<Text> {
+  ["gathering {view.phase.name}\n", "you {view.standing.name}\n"]
+}
+
+fn frame_line(numbered: NumberedFrame) -> Text {
+  NumberedFrame { number, frame } = numbered
+  kind = if frame.holds_speech() { "speech" } else if frame.is_marked { "prayer" } else { "pause" }
+  voice = frame.voice else return "frame {number} {kind}\n"
+  "frame {number} {kind} {voice.speaker} {codec.base64(voice.samples.value)}\n"
 }

@@ -1,21 +1,56 @@
-// Handles each connection.
+// Handles each connection, and keeps time for all of them.
 import net
+import rate_limit { Bucket, BucketLimit }
 import shared_state { SharedState }
 import tasks
 import server/auth_throttle
 import server/config
 import server/listener
-import ./gathering { Gathering }
+import ./gathering { Command, Gathering, Session }
+import ./place
 import ./protocol
+import ./refusal { Refusal }
+import ./sound { frame_duration }
+import ./update { View }
 
 const max_line_size = 1024
-const changed = tasks.Notify.new()
+const ticked = tasks.Notify.new()
+
+// Frames go out no faster than they can be played, so confirming them early doesn't get anyone to
+// the present sooner.
+const listening_pace = BucketLimit { n: 1, per: frame_duration, burst: place.max_unconfirmed }
 
 pub shared port Shared = SharedState<Gathering>
+
+shared port Ticks = TickCount { advance, current }
+default Ticks = TickCount {}
+
+type TickCount { count: u32 = 0 }
+
+fn TickCount.advance(edit self) {
+  @count +%= 1  // It only has to differ from the tick before.
+  ticked.wake_all()
+}
+
+fn TickCount.current(self) -> u32 { @count }
+
+// Ticks once for each frame, until the relay stops.
+pub fn keep_time() {
+  while tasks.sleep(frame_duration) is :woke {
+    tasks.isolated(
+      () => shared_state.change(Shared, (state, _) => state.tick(Clock.monotonic()))
+    ) catch why {
+      Log.line("a tick failed: {why}")
+    }
+
+    Ticks.advance()
+  }
+}
 
 pub const options: listener.Options = listener.Options {
   shutdown_timeout: 4s,
   files_per_connection: 0,
+  memory_per_connection: 256 << 10,
   limits: tasks.Limits { cpu: :per_slice(10s), memory: 4 << 20 },
 }
 
@@ -29,22 +64,58 @@ pub fn handle_connection(edit connection: listener.Connection, tokens: config.To
     :try_later => return connection.send("bye try_later\n")
   }
 
-  session = shared_state.change(Shared, (state, tx) => {
-    tx.wake_all(changed)
-    state.join(name)
-  })
+  session = shared_state.change(
+    Shared,
+    (state, _) => state.join(name, request.last_heard),
+  ) catch reason {
+    return connection.send("bye {reason.name}\n")
+  }
 
   connection.send("welcome {name}\n")
 
   // A nurse's visit can be long. Each member has only one connection, so idle ones can't pile up.
   connection.idle_timeout = forever
-  connection.mark_idle()
-  line = connection.read_line_or(
-    max_line_size,
-    changed,
-    () => not shared_state.read(Shared, state => state.is_current(session)),
-  )
-  connection.send(if line is none { "bye replaced\n" } else { "bye bad_line\n" })
+  converse(edit connection, session)
+}
+
+// Runs the member's commands as they come, and sends them an update at each tick.
+fn converse(edit connection: listener.Connection, session: Session) {
+  var feed = Feed { allowance: Bucket.full(listening_pace, Clock.monotonic()) }
+  loop {
+    if feed.is_due() {
+      lines = feed.next_lines(session) else return connection.send("bye replaced\n")
+      connection.send(lines)
+    }
+
+    connection.mark_idle()
+    line = connection.read_line_or(max_line_size, ticked, () => feed.is_due()) else continue
+    command = protocol.parse_command(line) else return connection.send("bye bad_line\n")
+    run(session, command) catch reason { connection.send(protocol.refusal_line(reason)) }
+  }
+}
+
+fn run(session: Session, command: Command) fails Refusal {
+  shared_state.change(Shared, (state, _) => state.run(session, command, Clock.monotonic()))
+}
+
+// What one connection has been sent.
+type Feed { allowance: Bucket, told: View? = none, last_tick: u32? = none }
+
+fn Feed.is_due(self) -> Bool { @last_tick != Ticks.current() }
+
+// Returns none if the session has been replaced.
+fn Feed.next_lines(edit self, session: Session) -> Text? {
+  now = Clock.monotonic()
+  limit = @allowance.remaining(listening_pace, now)
+  latest = try shared_state.change(Shared, (state, _) => state.deliver(session, limit))
+  for _ in latest.frames {
+    :allowed = @allowance.try_take(listening_pace, now) else panic("the limit was exceeded")
+  }
+
+  lines = protocol.update_lines(latest, @told)
+  @told = latest.view
+  @last_tick = Ticks.current()
+  lines
 }
 
 pub fn send_goodbye(socket: net.Conn, reason: listener.EndReason) {

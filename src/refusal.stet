@@ -1,0 +1,7 @@
+// Why a command was refused. The client is sent the case's name.
+pub type Refusal =
+  | replaced  // the member has a newer connection
+  | not_leader
+  | already_begun
+  | not_open  // the gathering hasn't begun, or has ended
+  | not_sent  // the listener confirmed a frame that they haven't reached

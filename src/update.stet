@@ -1,0 +1,13 @@
+// What the relay tells a listener.
+import ./recording { Frame }
+
+pub type Phase = waiting | open | ended
+
+// A listener has finished once the gathering has ended and they've heard all of it.
+pub type Standing = behind | live | finished
+
+// How things stand at present, whatever the listener is hearing.
+pub data View { phase: Phase, standing: Standing }
+
+pub data NumberedFrame { number: Size, frame: Frame }
+pub data Update { view: View, frames: List<NumberedFrame> }

@@ -1,6 +1,7 @@
 // The gathering that all connections share, and its rules. A change runs on a draft, so one that's
 // refused leaves nothing behind.
 import shared_state { SharedState, Table, Visitor }
+import ./floor { Floor }
 import ./place { Place }
 import ./recording { Frame, Recording }
 import ./refusal { Refusal }
@@ -11,10 +12,13 @@ import ./update { NumberedFrame, Phase, Standing, Update, View }
 // A gathering ends by itself at this length, which bounds the relay's memory.
 const max_frames = 4h / sound.frame_duration
 
-pub type Command = heard(Size) | lead(Direction)
+// A speaker who falls this far behind loses their turn, so that a dead connection can't hold it.
+const max_speaker_lag = 10s / sound.frame_duration
+
+pub type Command = heard(Size) | hand | done | lead(Direction)
 
 // What only the leader may do.
-pub type Direction = begin | end
+pub type Direction = begin | next | end
 
 // One connection of a member's. Their newest session replaces any earlier one.
 pub data Session { name: Text, number: Int }
@@ -27,9 +31,21 @@ pub type Gathering {
   was_ended: Bool = false,
   recorded: Recording = Recording.new(),
   members: Table<Text, Member> = Table(),
+  turns: Floor = Floor.new(),
 }
+  // **Turns.** Whoever has the floor has heard every word that anyone else has said.
+  claim if @turns.speaker is some(name) {
+    @members.get(name) is some(member) and has_heard_the_others(member.place, @recorded, name)
+  }
+
   // What has been said is never changed or lost.
   claim every method { @recorded.continues(old @recorded) }
+
+spec fn has_heard_the_others(listener: Place, recorded: Recording, name: Str) -> Bool {
+  every number in listener.position()..recorded.size() {
+    if recorded.frame(number).holds_speech() { recorded.frame(number).is_from(name) }
+  }
+}
 
 pub fn Gathering.new(leader: Str) -> Gathering { Gathering { leader } }
 
@@ -56,7 +72,12 @@ pub fn Gathering.join(edit self, name: Str, last_heard: Size? = none) -> Session
   if last_heard is some(number) and not member.place.confirm(number) { fail :not_sent }
   member.place.rewind()
   member.session_count += 1
+  @turns.withdraw(name)
   Session { name, number: member.session_count }
+}
+
+pub fn Gathering.leave(edit self, session: Session) {
+  if @is_current(session) { @turns.withdraw(session.name) }
 }
 
 fn Gathering.is_current(self, session: Session) -> Bool {
@@ -75,6 +96,11 @@ pub fn Gathering.run(edit self, session: Session, command: Command, now: Monoton
   name = session.name
   match command {
     :heard(number) => if not @members.at_to_edit(name).place.confirm(number) { fail :not_sent }
+    :hand => {
+      if @phase() is :ended { fail :not_open }
+      @turns.raise_hand(name, goes_first: name == @leader)
+    }
+    :done => @turns.withdraw(name)
     :lead(direction) => {
       if name != @leader { fail :not_leader }
       @follow(direction, now)
@@ -89,13 +115,33 @@ fn Gathering.follow(edit self, direction: Direction, now: MonotonicTime) fails R
       if @phase() is not :waiting { fail :already_begun }
       @timekeeper = Timekeeper.new(now)
     }
+    :next => @turns.end_turn()
     :end => @was_ended = true
   }
 }
 
 // ## The passing of time
 
-pub fn Gathering.tick(edit self, now: MonotonicTime) { @record_silence(now) }
+pub fn Gathering.tick(edit self, now: MonotonicTime) {
+  @record_silence(now)
+  match @phase() {
+    :waiting => {}
+    :open => @pass_floor()
+    :ended => @turns = Floor.new()
+  }
+}
+
+fn Gathering.pass_floor(edit self) {
+  if @turns.speaker is some(name) and @members.at(name).place.lag(@recorded) > max_speaker_lag {
+    @turns.end_turn()
+  }
+
+  @turns.offer(name => @members.at(name).is_ready_to_speak(@recorded))
+}
+
+fn Member.is_ready_to_speak(self, recorded: Recording) -> Bool {
+  @place.is_live(recorded) and @place.position() >= recorded.speech_end
+}
 
 fn Gathering.record_silence(edit self, now: MonotonicTime) {
   if @was_ended { return }
@@ -116,7 +162,12 @@ pub fn Gathering.deliver(edit self, session: Session, limit: Int) -> Update? {
 }
 
 fn Gathering.view(self, name: Str) -> View {
-  View { phase: @phase(), standing: @standing(@members.at(name)) }
+  View {
+    phase: @phase(),
+    standing: @standing(@members.at(name)),
+    speaker: @turns.speaker,
+    has_hand_up: @turns.hands.has(name),
+  }
 }
 
 fn Gathering.standing(self, member: Member) -> Standing {

@@ -1,5 +1,6 @@
 // These tests run the real main on a simulated network and clock.
-import server/scenarios { checkpoint, send_sigterm, wait, write_bytes }
+import tasks
+import server/scenarios { checkpoint, close, send_sigterm, wait, write_bytes }
 
 with scenarios
 
@@ -87,5 +88,20 @@ test "a listener who reconnects resumes after the last frame that they heard" {
     expect frame_numbers(send("third", "join secret-token-of-lee 6\n")).first() == 7
     expect send("fourth", "join secret-token-of-lee 999\n") == "bye not_sent\n"
     expect not receive("third").contains("bye")
+  })
+}
+
+test "of members who raise their hands at once, one gets the floor, and a hang-up passes it on" {
+  with_relay(() => {
+    names: List<Text> = ["ann", "bob"]
+    for name in names + ["lee"] { _ = join(name) }
+    _ = send("lee", "begin\n")
+    _ = simulate(only: [], () => tasks.map(names, name => send(name, "hand\n")))
+
+    speakers = receive("lee").lines().filter_map(line => line.strip_prefix("floor taken "))
+    expect speakers.size == 1
+    close(speakers[0])
+    other = if speakers[0] == "ann" { "bob" } else { "ann" }
+    expect receive("lee").contains("floor taken {other}\n")
   })
 }

@@ -25,6 +25,8 @@ pub fn parse_join(line: [u8]) -> Join? {
 pub fn parse_command(line: [u8]) -> Command? {
   match (try line.utf8()).words().list() {
     ["heard", number] => :heard(try parse_frame_number(number))
+    ["hand"] => :hand
+    ["done"] => :done
     [word] => :lead(try Direction.from_name(word))
     else => none
   }
@@ -49,7 +51,12 @@ fn changed_lines(view: View, told: View?) -> Text {
 }
 
 fn view_lines(view: View) -> List<Text> {
-  ["gathering {view.phase.name}\n", "you {view.standing.name}\n"]
+  [
+    "gathering {view.phase.name}\n",
+    "you {view.standing.name}\n",
+    if view.has_hand_up { "hand up\n" } else { "hand down\n" },
+    if view.speaker is some(name) { "floor taken {name}\n" } else { "floor free\n" },
+  ]
 }
 
 fn frame_line(numbered: NumberedFrame) -> Text {

@@ -29,7 +29,10 @@ type Entry {
   pause_length: Size,  // how many frames in a row have been a pause, up to and including this one
 }
 
-pub type Recording { entries: Table<Int, Entry> = Table() }
+pub type Recording {
+  entries: Table<Int, Entry> = Table(),
+  pub readonly speech_end: Size = 0,  // the number after the last frame that holds speech
+}
   claim every number: Int { @entries.has(number) == (0 <= number < @entries.size()) }
   claim every number in 0..@entries.size() {
     every earlier in 0..=number {
@@ -37,6 +40,9 @@ pub type Recording { entries: Table<Int, Entry> = Table() }
         @entries.at(earlier).frame.is_pause()
       }
     }
+  }
+  claim every number in @speech_end..@entries.size() {
+    not @entries.at(number).frame.holds_speech()
   }
 
 pub fn Recording.new() -> Recording { Recording {} }
@@ -58,6 +64,7 @@ pub fn Recording.append(edit self, take frame: Frame) {
 
   pause_before: Size = @entries.get(@size() - 1)?.pause_length else 0
   pause_length: Size = if frame.is_pause() { pause_before + 1 } else { 0 }
+  if frame.holds_speech() { @speech_end = @size() + 1 }
   @entries.put(@size(), Entry { frame, pause_length })
 }
 

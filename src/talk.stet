@@ -54,6 +54,13 @@ pub const options: listener.Options = listener.Options {
   limits: tasks.Limits { cpu: :per_slice(10s), memory: 4 << 20 },
 }
 
+// However a connection ends, its member gives up the floor.
+unique type Presence { session: Session } cleanup leave(session)
+
+fn leave(session: Session) {
+  shared_state.change(Shared, (state, _) => state.leave(session))
+}
+
 pub fn handle_connection(edit connection: listener.Connection, tokens: config.Tokens) {
   connection.mark_idle()
   request = protocol.parse_join(connection.read_line(max_line_size))
@@ -71,11 +78,12 @@ pub fn handle_connection(edit connection: listener.Connection, tokens: config.To
     return connection.send("bye {reason.name}\n")
   }
 
+  presence = Presence { session }
   connection.send("welcome {name}\n")
 
   // A nurse's visit can be long. Each member has only one connection, so idle ones can't pile up.
   connection.idle_timeout = forever
-  converse(edit connection, session)
+  converse(edit connection, presence.session)
 }
 
 // Runs the member's commands as they come, and sends them an update at each tick.

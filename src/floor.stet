@@ -1,0 +1,29 @@
+// Whose turn it is to speak, and who is waiting for one.
+
+pub type Floor {
+  pub readonly speaker: Text? = none,
+  pub readonly hands: List<Text> = [],  // first in line first
+}
+
+pub fn Floor.new() -> Floor { Floor {} }
+
+pub fn Floor.raise_hand(edit self, name: Str, goes_first: Bool) {
+  if @speaker == name or @hands.has(name) { return }
+  @hands.insert(if goes_first { 0 } else { @hands.size }, name)
+}
+
+pub fn Floor.end_turn(edit self) { @speaker = none }
+
+// Gives up a member's turn, or their place in line.
+pub fn Floor.withdraw(edit self, name: Str) {
+  if @speaker == name { @end_turn() }
+  @hands.retain(hand => hand != name)
+}
+
+// If the floor is free, gives it to the first in line who's ready. Those who aren't keep their
+// places.
+pub fn Floor.offer(edit self, is_ready: pure fn(Str) -> Bool) {
+  if @speaker is not none { return }
+  index = @hands.find_where(hand => is_ready(hand)) else return
+  @speaker = @hands.remove(index)
+}

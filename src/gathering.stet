@@ -3,9 +3,9 @@
 import shared_state { SharedState, Table, Visitor }
 import ./floor { Floor }
 import ./place { Place }
-import ./recording { Frame, Recording }
+import ./recording { Frame, Recording, Voice }
 import ./refusal { Refusal }
-import ./sound
+import ./sound { Level, Samples }
 import ./timekeeper { Timekeeper }
 import ./update { NumberedFrame, Phase, Standing, Update, View }
 
@@ -15,7 +15,7 @@ const max_frames = 4h / sound.frame_duration
 // A speaker who falls this far behind loses their turn, so that a dead connection can't hold it.
 const max_speaker_lag = 10s / sound.frame_duration
 
-pub type Command = heard(Size) | hand | done | lead(Direction)
+pub type Command = heard(Size) | voice(Samples) | hand | done | lead(Direction)
 
 // What only the leader may do.
 pub type Direction = begin | next | end
@@ -27,6 +27,7 @@ type Member { place: Place = Place.at_start(), session_count: Int = 0 }
 
 pub type Gathering {
   leader: Text,
+  speech_level: Level,
   timekeeper: Timekeeper? = none,  // none until the gathering begins
   was_ended: Bool = false,
   recorded: Recording = Recording.new(),
@@ -41,13 +42,30 @@ pub type Gathering {
   // What has been said is never changed or lost.
   claim every method { @recorded.continues(old @recorded) }
 
+  // **No voice from the past.**
+  claim every method {
+    every number in old @recorded.size()..@recorded.size() {
+      if @recorded.frame(number).voice is some(voice) {
+        old @turns.speaker == voice.speaker and (old self).is_hearing_the_present(voice.speaker)
+      }
+    }
+  }
+
+spec fn Gathering.is_hearing_the_present(self, name: Str) -> Bool {
+  @members.get(name) is some(member)
+    and (@recorded.size() - member.place.position()) * sound.frame_duration.ms() <= 1500
+    and has_heard_the_others(member.place, @recorded, name)
+}
+
 spec fn has_heard_the_others(listener: Place, recorded: Recording, name: Str) -> Bool {
   every number in listener.position()..recorded.size() {
     if recorded.frame(number).holds_speech() { recorded.frame(number).is_from(name) }
   }
 }
 
-pub fn Gathering.new(leader: Str) -> Gathering { Gathering { leader } }
+pub fn Gathering.new(leader: Str, speech_level: Level) -> Gathering {
+  Gathering { leader, speech_level }
+}
 
 fn Gathering.visit_tables(edit self, edit visitor: Visitor) {
   @recorded.visit_tables(edit visitor)
@@ -96,6 +114,7 @@ pub fn Gathering.run(edit self, session: Session, command: Command, now: Monoton
   name = session.name
   match command {
     :heard(number) => if not @members.at_to_edit(name).place.confirm(number) { fail :not_sent }
+    :voice(samples) => @speak(name, samples, now)
     :hand => {
       if @phase() is :ended { fail :not_open }
       @turns.raise_hand(name, goes_first: name == @leader)
@@ -106,6 +125,25 @@ pub fn Gathering.run(edit self, session: Session, command: Command, now: Monoton
       @follow(direction, now)
     }
   }
+}
+
+fn Gathering.speak(edit self, name: Str, samples: Samples, now: MonotonicTime) fails Refusal {
+  claim if succeeds {
+    @recorded.size() == old @recorded.size() + 1
+      and @recorded.frame(old @recorded.size()).voice is some(voice)
+      and voice.speaker == name
+      and voice.samples.value == samples
+  }
+
+  if @phase() is not :open { fail :not_open }
+  if @standing(@members.at(name)) is not :live { fail :behind }
+  if @turns.speaker != name { fail :not_your_turn }
+  edit keeper = @timekeeper else panic("an open gathering keeps time")
+  if not keeper.admit_voice(now) { fail :too_fast }
+
+  holds_speech = sound.holds_speech(samples, @speech_level)
+  voice = Voice { speaker: name, samples: Frozen.of(samples), holds_speech }
+  @recorded.append(Frame { voice, is_marked: false })
 }
 
 fn Gathering.follow(edit self, direction: Direction, now: MonotonicTime) fails Refusal {

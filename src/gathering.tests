@@ -1,5 +1,6 @@
 // These tests drive a gathering one frame's time after another, with members whose devices play
 // what they're sent in real time.
+import ./helpers { tone }
 
 type Device {
   session: Session,
@@ -12,7 +13,7 @@ type Call { state: Gathering, now: MonotonicTime, devices: Map<Text, Device> = M
 
 // Lee leads, and these members are there from the start too.
 fn Call.begin(names: [Str]) -> Call {
-  var call = Call { state: Gathering.new("lee"), now: Clock.monotonic() }
+  var call = Call { state: Gathering.new("lee", 100), now: Clock.monotonic() }
   call.join("lee")
   for name in names { call.join(name) }
   call.run("lee", :lead(:begin))
@@ -42,6 +43,18 @@ fn Call.pass(edit self, frames: Int) {
       }
     }
   }
+}
+
+fn Call.talk(edit self, name: Str, frames: Int, amplitude: Int = 1000) {
+  command = Command.voice(tone(amplitude))
+  for _ in 0..frames {
+    @run(name, command)
+    @pass(1)
+  }
+}
+
+fn Call.words_heard(self, name: Str) -> List<Size> {
+  @devices[name].played.filter(each => each.frame.holds_speech()).map(each => each.number)
 }
 
 fn Call.view(self, name: Str) -> View { @state.view(name) }
@@ -94,4 +107,83 @@ test "a replaced session can't act, and its end doesn't disturb the new one" {
   expect call.state.run(replaced, :done, call.now) fails :replaced
   call.state.leave(replaced)
   expect call.view("ann").speaker == "ann"
+}
+
+// ## Speaking and catching up
+
+test "a latecomer hears every word, catches up, and only then may speak" {
+  var call = Call.begin(["bob"])
+  expect call.speaker_after("lee", :hand) == "lee"
+  call.talk("lee", 300)
+  call.join("ann")
+  call.run("ann", :hand)
+
+  // Each pause wins back 85 frames of the 301.
+  for _ in 0..3 {
+    call.pass(100)
+    call.talk("lee", 100)
+    expect call.run("ann", :voice(tone(1000))) fails :behind
+  }
+
+  expect call.speaker_after("lee", :done) is none
+  call.pass(100)
+  expect call.words_heard("ann") == call.words_heard("bob") and call.words_heard("ann").size == 600
+  expect call.view("ann").standing is :live and call.view("ann").speaker == "ann"
+  call.talk("ann", 20)
+  call.pass(10)  // Lee trails by the grace period that followed his own last word.
+  expect call.words_heard("lee").size == 20
+  expect call.run("lee", :voice(tone(1000))) fails :not_your_turn
+}
+
+test "someone who's behind keeps their place in line, without holding it up" {
+  var call = Call.begin(["bob"])
+  _ = call.speaker_after("lee", :hand)
+  call.talk("lee", 200)
+  call.join("ann")
+  call.run("ann", :hand)
+  call.run("bob", :hand)
+  expect call.speaker_after("lee", :done) == "bob"
+
+  call.pass(300)
+  call.run("bob", :done)
+  expect call.speaker_after("bob", :hand) == "ann"
+}
+
+test "a live listener doesn't get the floor until they've heard the very last word" {
+  var call = Call.begin(["ann"])
+  _ = call.speaker_after("lee", :hand)
+  call.run("ann", :hand)
+  call.devices["ann"].is_playing = false
+  call.talk("lee", 1)
+  expect call.speaker_after("lee", :done) is none and call.view("ann").standing is :live
+
+  call.devices["ann"].is_playing = true
+  call.pass(2)
+  expect call.view("ann").speaker == "ann"
+}
+
+test "a speaker who falls behind keeps their turn, but isn't heard until they catch up" {
+  var call = Call.begin(["ann"])
+  _ = call.speaker_after("ann", :hand)
+  call.devices["ann"].is_playing = false
+  call.pass(76)
+  expect call.run("ann", :voice(tone(1000))) fails :behind
+
+  call.devices["ann"].is_playing = true
+  call.pass(60)
+  call.talk("ann", 5)
+  expect call.words_heard("lee").size == 5
+}
+
+test "after the end nobody speaks, and a latecomer still hears it all" {
+  var call = Call.begin([])
+  _ = call.speaker_after("lee", :hand)
+  call.talk("lee", 100)
+  call.pass(100)
+  call.run("lee", :lead(:end))
+  expect call.run("lee", :voice(tone(1000))) fails :not_open
+
+  call.join("ann")
+  call.pass(120)
+  expect call.words_heard("ann").size == 100 and call.view("ann").standing is :finished
 }

@@ -1,4 +1,4 @@
-// TOKENS=NAME:TOKEN,… relay --listen HOST:PORT --leader NAME
+// TOKENS=NAME:TOKEN,… relay --listen HOST:PORT --leader NAME [--speech-level N]
 //
 // A voice relay for one gathering. README.md describes its protocol.
 
@@ -9,15 +9,18 @@ import server/config
 import server/listener
 import ./gathering
 import ./protocol
+import ./sound
 import ./talk { Shared }
 
 data Options is cli.Cli {
   listen: net.Address,  // where members connect
   leader: Text,         // which of the names in TOKENS leads the gathering
+  // the least loudness that counts as speech
+  speech_level: sound.Level = sound.default_speech_level,
 }
 
 fn main() {
-  Options { listen: address, leader } = cli.read<Options>("relay")
+  Options { listen: address, leader, speech_level } = cli.read<Options>("relay")
   tokens = config.tokens_from_env("TOKENS")
   if not tokens.names().all(name => protocol.is_name(name)) {
     fail config.exit_error(2, "each name in TOKENS has to be one word")
@@ -27,7 +30,7 @@ fn main() {
     fail config.exit_error(2, "--leader has to be a name in TOKENS")
   }
 
-  with Shared = gathering.share(gathering.Gathering.new(leader)) {
+  with Shared = gathering.share(gathering.Gathering.new(leader, speech_level)) {
     has_listened = listener.serve(
       address.host,
       address.port,

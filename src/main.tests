@@ -1,6 +1,8 @@
 // These tests run the real main on a simulated network and clock.
+import codec
 import tasks
 import server/scenarios { checkpoint, close, send_sigterm, wait, write_bytes }
+import ./helpers { tone }
 
 with scenarios
 
@@ -103,5 +105,51 @@ test "of members who raise their hands at once, one gets the floor, and a hang-u
     close(speakers[0])
     other = if speakers[0] == "ann" { "bob" } else { "ann" }
     expect receive("lee").contains("floor taken {other}\n")
+  })
+}
+
+fn voice_line(amplitude: Int) -> Text { "voice {codec.base64(tone(amplitude))}\n" }
+
+// Lee joins, begins the gathering and takes the floor.
+fn begin() {
+  _ = join("lee")
+  expect send("lee", "begin\nhand\n").contains("floor taken lee\n")
+}
+
+test "a voice reaches the others unchanged, and is judged by its loudness" {
+  with_relay(() => {
+    begin()
+    expect not send("lee", voice_line(100) + voice_line(99)).contains(" lee ")
+    lines = join("ann")
+    expect lines.contains(" speech lee {codec.base64(tone(100))}\n")
+    expect lines.contains(" pause lee {codec.base64(tone(99))}\n")
+  })
+}
+
+test "a voice of the wrong size is a bad line" {
+  with_relay(() => {
+    begin()
+    expect send("lee", "voice AAAA\n").ends_with("bye bad_line\n")
+  })
+}
+
+test "a latecomer who confirms frames without playing them still gets them in real time" {
+  with_relay(() => {
+    begin()
+    var lines = receive("lee")
+    for _ in 0..30 {
+      confirmation = frame_numbers(lines).last().map(number => "heard {number}\n") else ""
+      lines = send("lee", confirmation + voice_line(1000).repeat(7))
+      expect not lines.contains("refused")
+    }
+
+    since = checkpoint()
+    var numbers = frame_numbers(join("ann"))
+    for _ in 0..5 {
+      numbers.append(frame_numbers(send("ann", "heard {numbers[numbers.size - 1]}\n")))
+    }
+
+    expect 75 <= numbers.size <= 50 + (checkpoint().at - since.at) / 20
+    expect send("ann", voice_line(1000)).contains("refused behind\n")
   })
 }

@@ -2,6 +2,7 @@
 import codec
 import ./gathering { Command, Direction }
 import ./refusal { Refusal }
+import ./sound { Samples }
 import ./update { NumberedFrame, Update, View }
 
 // A name is sent as one word of a line.
@@ -25,6 +26,7 @@ pub fn parse_join(line: [u8]) -> Join? {
 pub fn parse_command(line: [u8]) -> Command? {
   match (try line.utf8()).words().list() {
     ["heard", number] => :heard(try parse_frame_number(number))
+    ["voice", samples] => :voice(try Samples.of(try codec.from_base64(samples)))
     ["hand"] => :hand
     ["done"] => :done
     [word] => :lead(try Direction.from_name(word))

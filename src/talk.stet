@@ -103,6 +103,7 @@ fn converse(edit connection: listener.Connection, session: Session) {
 }
 
 fn run(session: Session, command: Command) fails Refusal {
+  if command is :voice(_) and not config.has_memory_for_growth() { fail :full }
   shared_state.change(Shared, (state, _) => state.run(session, command, Clock.monotonic()))
 }
 

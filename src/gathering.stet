@@ -18,7 +18,7 @@ const max_speaker_lag = 10s / sound.frame_duration
 pub type Command = heard(Size) | voice(Samples) | hand | done | lead(Direction)
 
 // What only the leader may do.
-pub type Direction = begin | next | end
+pub type Direction = begin | pray | amen | next | end
 
 // One connection of a member's. Their newest session replaces any earlier one.
 pub data Session { name: Text, number: Int }
@@ -28,12 +28,20 @@ type Member { place: Place = Place.at_start(), session_count: Int = 0 }
 pub type Gathering {
   leader: Text,
   speech_level: Level,
-  timekeeper: Timekeeper? = none,  // none until the gathering begins
-  was_ended: Bool = false,
+  declared_phase: Phase = :waiting,
+  timekeeper: Timekeeper = Timekeeper.new(MonotonicTime.distant_future()),  // set going by `begin`
+  is_praying: Bool = false,
   recorded: Recording = Recording.new(),
   members: Table<Text, Member> = Table(),
   turns: Floor = Floor.new(),
 }
+  // **Marks.** A frame is marked exactly if it's recorded during a prayer.
+  claim every method {
+    every number in old @recorded.size()..@recorded.size() {
+      @recorded.frame(number).is_marked == old @is_praying
+    }
+  }
+
   // **Turns.** Whoever has the floor has heard every word that anyone else has said.
   claim if @turns.speaker is some(name) {
     @members.get(name) is some(member) and has_heard_the_others(member.place, @recorded, name)
@@ -77,8 +85,7 @@ pub fn share(take gathering: Gathering) -> SharedState<Gathering> {
 }
 
 fn Gathering.phase(self) -> Phase {
-  if @timekeeper is none { return :waiting }
-  if @was_ended or @recorded.size() >= max_frames { :ended } else { :open }
+  if @recorded.size() >= max_frames { :ended } else { @declared_phase }
 }
 
 // ## Coming and going
@@ -138,12 +145,12 @@ fn Gathering.speak(edit self, name: Str, samples: Samples, now: MonotonicTime) f
   if @phase() is not :open { fail :not_open }
   if @standing(@members.at(name)) is not :live { fail :behind }
   if @turns.speaker != name { fail :not_your_turn }
-  edit keeper = @timekeeper else panic("an open gathering keeps time")
-  if not keeper.admit_voice(now) { fail :too_fast }
+  if not @timekeeper.admit_voice(now) { fail :too_fast }
+  if @is_praying { @timekeeper.forget_lead(now) }
 
   holds_speech = sound.holds_speech(samples, @speech_level)
   voice = Voice { speaker: name, samples: Frozen.of(samples), holds_speech }
-  @recorded.append(Frame { voice, is_marked: false })
+  @recorded.append(Frame { voice, is_marked: @is_praying })
 }
 
 fn Gathering.follow(edit self, direction: Direction, now: MonotonicTime) fails Refusal {
@@ -151,17 +158,31 @@ fn Gathering.follow(edit self, direction: Direction, now: MonotonicTime) fails R
   match direction {
     :begin => {
       if @phase() is not :waiting { fail :already_begun }
+      @declared_phase = :open
       @timekeeper = Timekeeper.new(now)
     }
+    :pray => {
+      @timekeeper.forget_lead(now)
+      @is_praying = true
+    }
+    :amen => @end_prayer(now)
     :next => @turns.end_turn()
-    :end => @was_ended = true
+    :end => {
+      @end_prayer(now)
+      @declared_phase = :ended
+    }
   }
+}
+
+fn Gathering.end_prayer(edit self, now: MonotonicTime) {
+  if @is_praying { @record_silence(@timekeeper.take_all_silence(now)) }
+  @is_praying = false
 }
 
 // ## The passing of time
 
 pub fn Gathering.tick(edit self, now: MonotonicTime) {
-  @record_silence(now)
+  if @phase() is :open { @record_silence(@timekeeper.take_silence(now)) }
   match @phase() {
     :waiting => {}
     :open => @pass_floor()
@@ -181,11 +202,10 @@ fn Member.is_ready_to_speak(self, recorded: Recording) -> Bool {
   @place.is_live(recorded) and @place.position() >= recorded.speech_end
 }
 
-fn Gathering.record_silence(edit self, now: MonotonicTime) {
-  if @was_ended { return }
-  edit keeper = @timekeeper else return
-  count = min(keeper.take_silence(now), max_frames - @recorded.size())
-  for _ in 0..count { @recorded.append(Frame { voice: none, is_marked: false }) }
+fn Gathering.record_silence(edit self, count: Size) {
+  for _ in 0..min(count, max_frames - @recorded.size()) {
+    @recorded.append(Frame { voice: none, is_marked: @is_praying })
+  }
 }
 
 // ## Listening
@@ -202,6 +222,7 @@ pub fn Gathering.deliver(edit self, session: Session, limit: Int) -> Update? {
 fn Gathering.view(self, name: Str) -> View {
   View {
     phase: @phase(),
+    is_praying: @is_praying and @phase() is :open,
     standing: @standing(@members.at(name)),
     speaker: @turns.speaker,
     has_hand_up: @turns.hands.has(name),

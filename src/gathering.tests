@@ -187,3 +187,55 @@ test "after the end nobody speaks, and a latecomer still hears it all" {
   call.pass(120)
   expect call.words_heard("ann").size == 100 and call.view("ann").standing is :finished
 }
+
+// ## Prayer
+
+fn Call.marked_silence_heard(self, name: Str) -> Duration {
+  20ms * @devices[name].played.count(each => each.frame.is_marked and not each.frame.holds_speech())
+}
+
+test "a latecomer hears a marked silence whole, with or without an open microphone" {
+  var call = Call.begin([])
+  _ = call.speaker_after("lee", :hand)
+  call.pass(500)
+  call.run("lee", :lead(:pray))
+  is_microphone_open = each(false, true)
+  if is_microphone_open { call.talk("lee", 500, amplitude: 5) } else { call.pass(500) }
+  call.run("lee", :lead(:amen))
+  call.pass(500)
+
+  call.join("ann")
+  call.pass(499)
+  expect call.view("ann").standing is :behind
+  call.pass(40)
+  expect call.view("ann").standing is :live
+
+  // The microphone's first frame arrives at the very moment of the mark, and is marked too.
+  expect call.marked_silence_heard("ann") == if is_microphone_open { 10.02s } else { 10s }
+}
+
+test "a burst of voice doesn't eat into the marked silence after it" {
+  var call = Call.begin([])
+  _ = call.speaker_after("lee", :hand)
+  if each(false, true) { call.run("lee", :lead(:pray)) }
+  for _ in 0..50 { call.run("lee", :voice(tone(1000))) }
+  call.run("lee", :lead(:pray))
+
+  frames = each(0, 5, 100)
+  call.pass(frames)
+  call.now += 1ms
+  call.run("lee", :lead(each(:amen, :end)))
+
+  call.join("ann")
+  call.pass(200)
+  expect call.marked_silence_heard("ann") == 20ms * (frames + 1)
+}
+
+test "a mark is the leader's alone to lift, and outlasts their connection" {
+  var call = Call.begin(["ann"])
+  expect call.run("ann", :lead(:pray)) fails :not_leader
+  call.run("lee", :lead(:pray))
+  call.state.leave(call.devices["lee"].session)
+  expect call.run("ann", :lead(:amen)) fails :not_leader
+  expect call.view("ann").is_praying
+}

@@ -153,3 +153,14 @@ test "a latecomer who confirms frames without playing them still gets them in re
     expect send("ann", voice_line(1000)).contains("refused behind\n")
   })
 }
+
+test "a latecomer is sent the frames of a marked silence, and not of the pause before it" {
+  with_relay(() => {
+    begin()
+    wait(20s)
+    expect send("lee", "pray\n").contains("prayer on\n")
+    wait(5s)
+    lines = join("ann")
+    expect lines.count(" pause\n") == 15 and lines.count(" prayer\n") == 35
+  })
+}

@@ -55,6 +55,7 @@ fn changed_lines(view: View, told: View?) -> Text {
 fn view_lines(view: View) -> List<Text> {
   [
     "gathering {view.phase.name}\n",
+    if view.is_praying { "prayer on\n" } else { "prayer off\n" },
     "you {view.standing.name}\n",
     if view.has_hand_up { "hand up\n" } else { "hand down\n" },
     if view.speaker is some(name) { "floor taken {name}\n" } else { "floor free\n" },

@@ -33,8 +33,26 @@ pub fn Timekeeper.take_silence(edit self, now: MonotonicTime) -> Size {
   gap = now - @recorded_until
   if gap < (if @expects_voice { grace_period } else { frame_duration }) { return 0 }
 
-  count = gap / frame_duration
+  @account_for_silence(gap / frame_duration)
+}
+
+// Like `take_silence`, for the end of a marked silence, which mustn't come up short. It doesn't
+// wait for a late voice, and it rounds up.
+pub fn Timekeeper.take_all_silence(edit self, now: MonotonicTime) -> Size {
+  gap = now - @recorded_until
+  if gap <= 0s { return 0 }
+
+  @account_for_silence(gap.round_up(frame_duration) / frame_duration)
+}
+
+fn Timekeeper.account_for_silence(edit self, count: Size) -> Size {
   @recorded_until += frame_duration * count
   @expects_voice = false
   count
+}
+
+// When a voice has run ahead of the clock, the silence after it normally makes up the difference.
+// This lets that silence have its full length instead.
+pub fn Timekeeper.forget_lead(edit self, now: MonotonicTime) {
+  @recorded_until = min(@recorded_until, now)
 }

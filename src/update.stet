@@ -7,7 +7,13 @@ pub type Phase = waiting | open | ended
 pub type Standing = behind | live | finished
 
 // How things stand at present, whatever the listener is hearing.
-pub data View { phase: Phase, standing: Standing, speaker: Text?, has_hand_up: Bool }
+pub data View {
+  phase: Phase,
+  is_praying: Bool,
+  standing: Standing,
+  speaker: Text?,
+  has_hand_up: Bool,
+}
 
 pub data NumberedFrame { number: Size, frame: Frame }
 pub data Update { view: View, frames: List<NumberedFrame> }

@@ -15,7 +15,7 @@ const max_frames = 4h / sound.frame_duration
 // A speaker who falls this far behind loses their turn, so that a dead connection can't hold it.
 const max_speaker_lag = 10s / sound.frame_duration
 
-pub type Command = heard(Size) | voice(Samples) | hand | done | lead(Direction)
+pub type Command = heard(Size) | voice(Samples) | away | back | hand | done | lead(Direction)
 
 // What only the leader may do.
 pub type Direction = begin | pray | amen | next | end
@@ -23,7 +23,7 @@ pub type Direction = begin | pray | amen | next | end
 // One connection of a member's. Their newest session replaces any earlier one.
 pub data Session { name: Text, number: Int }
 
-type Member { place: Place = Place.at_start(), session_count: Int = 0 }
+type Member { place: Place = Place.at_start(), is_away: Bool = false, session_count: Int = 0 }
 
 pub type Gathering {
   leader: Text,
@@ -61,6 +61,7 @@ pub type Gathering {
 
 spec fn Gathering.is_hearing_the_present(self, name: Str) -> Bool {
   @members.get(name) is some(member)
+    and not member.is_away
     and (@recorded.size() - member.place.position()) * sound.frame_duration.ms() <= 1500
     and has_heard_the_others(member.place, @recorded, name)
 }
@@ -96,6 +97,7 @@ pub fn Gathering.join(edit self, name: Str, last_heard: Size? = none) -> Session
   edit member = @members.get_or_insert(name, Member {})
   if last_heard is some(number) and not member.place.confirm(number) { fail :not_sent }
   member.place.rewind()
+  member.is_away = false
   member.session_count += 1
   @turns.withdraw(name)
   Session { name, number: member.session_count }
@@ -122,6 +124,11 @@ pub fn Gathering.run(edit self, session: Session, command: Command, now: Monoton
   match command {
     :heard(number) => if not @members.at_to_edit(name).place.confirm(number) { fail :not_sent }
     :voice(samples) => @speak(name, samples, now)
+    :away => {
+      @members.at_to_edit(name).is_away = true
+      @turns.withdraw(name)
+    }
+    :back => @members.at_to_edit(name).is_away = false
     :hand => {
       if @phase() is :ended { fail :not_open }
       @turns.raise_hand(name, goes_first: name == @leader)
@@ -199,7 +206,7 @@ fn Gathering.pass_floor(edit self) {
 }
 
 fn Member.is_ready_to_speak(self, recorded: Recording) -> Bool {
-  @place.is_live(recorded) and @place.position() >= recorded.speech_end
+  not @is_away and @place.is_live(recorded) and @place.position() >= recorded.speech_end
 }
 
 fn Gathering.record_silence(edit self, count: Size) {
@@ -214,7 +221,13 @@ fn Gathering.record_silence(edit self, count: Size) {
 // been replaced.
 pub fn Gathering.deliver(edit self, session: Session, limit: Int) -> Update? {
   if not @is_current(session) { return none }
-  numbers = @members.at_to_edit(session.name).place.advance(@recorded, session.name, limit)
+  edit member = @members.at_to_edit(session.name)
+  numbers: List<Size> = if member.is_away {
+    []
+  } else {
+    member.place.advance(@recorded, session.name, limit)
+  }
+
   frames = numbers.map(number => NumberedFrame { number, frame: @recorded.frame(number) })
   Update { view: @view(session.name), frames }
 }
@@ -230,6 +243,7 @@ fn Gathering.view(self, name: Str) -> View {
 }
 
 fn Gathering.standing(self, member: Member) -> Standing {
+  if member.is_away { return :away }
   if @phase() is :ended and member.place.lag(@recorded) == 0 { return :finished }
   if member.place.is_live(@recorded) { :live } else { :behind }
 }

@@ -239,3 +239,86 @@ test "a mark is the leader's alone to lift, and outlasts their connection" {
   expect call.run("ann", :lead(:amen)) fails :not_leader
   expect call.view("ann").is_praying
 }
+
+// ## Stepping away
+
+test "a member who steps away gives up the floor, and comes back to the next word" {
+  var call = Call.begin(["ann", "bob"])
+  _ = call.speaker_after("ann", :hand)
+  call.run("lee", :hand)
+  expect call.speaker_after("ann", :away) == "lee"
+
+  call.talk("lee", 200)
+  expect call.words_heard("ann").is_empty() and call.view("ann").standing is :away
+  call.run("ann", :back)
+  expect call.view("ann").standing is :behind
+  call.pass(220)
+  expect call.words_heard("ann") == call.words_heard("bob") and call.view("ann").standing is :live
+}
+
+// ## Anything at all
+
+type Person = lee | ann | bob
+type Frames = Int where 0 <= it <= 90
+
+type Act =
+  | away
+  | back
+  | hand
+  | done
+  | reconnect
+  | stall
+  | resume
+  | talk(Frames)
+  | take_floor(Frames)
+
+type Step = pass(Frames) | pray | amen | act(Person, Act)
+
+// Talks for as long as the relay allows, and adds each word to what the others have to hear.
+fn Call.try_to_talk(edit self, name: Str, frames: Int, edit owed: Map<Text, List<Size>>) {
+  command = Command.voice(tone(1000))
+  for _ in 0..frames {
+    number = @state.recorded.size()
+    @run(name, command) catch _ { return }
+    expect @words_heard(name) == owed[name]
+    for other in owed.keys() {
+      if other != name { owed[other].push(number) }
+    }
+
+    @pass(1)
+  }
+}
+
+test "everyone hears every word once and in order, and before they speak" (steps: List<Step>) {
+  var call = Call.begin(["ann", "bob"])
+  var owed = Map.of(call.devices.keys(), name => (name, List<Size>()))
+  for step in steps {
+    match step {
+      :pass(frames) => call.pass(frames)
+      :pray => call.run("lee", :lead(:pray))
+      :amen => call.run("lee", :lead(:amen))
+      :act(person, act) => match act {
+        :away => call.run(person.name, :away)
+        :back => call.run(person.name, :back)
+        :hand => call.run(person.name, :hand)
+        :done => call.run(person.name, :done)
+        :reconnect => call.join(person.name)
+        :stall => call.devices[person.name].is_playing = false
+        :resume => call.devices[person.name].is_playing = true
+        :talk(frames) => call.try_to_talk(person.name, frames, edit owed)
+        :take_floor(frames) => {
+          call.run("lee", :lead(:next))
+          _ = call.speaker_after(person.name, :hand)
+          call.try_to_talk(person.name, frames, edit owed)
+        }
+      }
+    }
+  }
+
+  call.run("lee", :lead(:end))
+  for name in owed.keys() { call.join(name) }
+  call.pass(call.state.recorded.size() + 1)
+  for name, words in owed {
+    expect call.words_heard(name) == words and call.view(name).standing is :finished
+  }
+}

@@ -164,3 +164,16 @@ test "a latecomer is sent the frames of a marked silence, and not of the pause b
     expect lines.count(" pause\n") == 15 and lines.count(" prayer\n") == 35
   })
 }
+
+test "a member can be away for a nurse's visit without saying a word" {
+  with_relay(() => {
+    _ = join("ann")
+    expect send("ann", "away\n") == "you away\n"
+    begin()
+    wait(3m)  // That's three times the listener library's usual limit on a silent client.
+    expect frame_numbers(receive("ann")).is_empty()
+
+    lines = send("ann", "back\n")
+    expect lines.starts_with("you behind\n") and frame_numbers(lines).first() == 0
+  })
+}

@@ -27,6 +27,8 @@ pub fn parse_command(line: [u8]) -> Command? {
   match (try line.utf8()).words().list() {
     ["heard", number] => :heard(try parse_frame_number(number))
     ["voice", samples] => :voice(try Samples.of(try codec.from_base64(samples)))
+    ["away"] => :away
+    ["back"] => :back
     ["hand"] => :hand
     ["done"] => :done
     [word] => :lead(try Direction.from_name(word))

@@ -5,7 +5,7 @@ pub type Refusal =
   | already_begun
   | not_open  // the gathering hasn't begun, or has ended
   | not_sent  // the listener confirmed a frame that they haven't reached
-  | behind    // the member is still hearing the past
+  | behind    // the member is away, or still hearing the past
   | not_your_turn
   | too_fast  // the voice is coming faster than real time
   | full      // the relay has no memory for more sound

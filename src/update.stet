@@ -4,7 +4,7 @@ import ./recording { Frame }
 pub type Phase = waiting | open | ended
 
 // A listener has finished once the gathering has ended and they've heard all of it.
-pub type Standing = behind | live | finished
+pub type Standing = away | behind | live | finished
 
 // How things stand at present, whatever the listener is hearing.
 pub data View {

@@ -1,6 +1,7 @@
 // The gathering that all connections share, and its rules. A change runs on a draft, so one that's
 // refused leaves nothing behind.
 import shared_state { SharedState, Table, Visitor }
+import ./estimate { Estimate }
 import ./floor { Floor }
 import ./place { Place }
 import ./recording { Frame, Recording, Voice }
@@ -229,7 +230,7 @@ pub fn Gathering.deliver(edit self, session: Session, limit: Int) -> Update? {
   }
 
   frames = numbers.map(number => NumberedFrame { number, frame: @recorded.frame(number) })
-  Update { view: @view(session.name), frames }
+  Update { view: @view(session.name), catch_up: @catch_up(session.name), frames }
 }
 
 fn Gathering.view(self, name: Str) -> View {
@@ -240,6 +241,13 @@ fn Gathering.view(self, name: Str) -> View {
     speaker: @turns.speaker,
     has_hand_up: @turns.hands.has(name),
   }
+}
+
+fn Gathering.catch_up(self, name: Str) -> Estimate? {
+  member = @members.at(name)
+  if @standing(member) is not :behind { return none }
+  frames_left = if @phase() is :ended { 0 } else { max_frames - @recorded.size() }
+  estimate.catching_up(member.place, @recorded, frames_left)
 }
 
 fn Gathering.standing(self, member: Member) -> Standing {

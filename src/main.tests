@@ -177,3 +177,18 @@ test "a member can be away for a nurse's visit without saying a word" {
     expect lines.starts_with("you behind\n") and frame_numbers(lines).first() == 0
   })
 }
+
+test "a latecomer is told when they'll catch up, at once and then every five seconds" {
+  with_relay(() => {
+    begin()
+    _ = send("lee", "pray\n")
+    wait(3s)
+    expect join("ann").contains("catch_up 4 unknown\n")
+
+    _ = send("lee", "amen\n")
+    wait(4s)
+    expect not receive("ann").contains("catch_up")
+    wait(1s)
+    expect receive("ann") == "catch_up 9 7\n"
+  })
+}

@@ -1,5 +1,6 @@
 // The lines that clients send and receive.
 import codec
+import ./estimate { Estimate }
 import ./gathering { Command, Direction }
 import ./refusal { Refusal }
 import ./sound { Samples }
@@ -42,9 +43,10 @@ fn parse_frame_number(word: Str) -> Size? { Size.of(try word.parse_digits(10)) }
 
 pub fn refusal_line(reason: Refusal) -> Text { "refused {reason.name}\n" }
 
-// Returns what has changed since the listener was `told`, and then the frames.
+// Returns what has changed since the listener was `told`, then any estimate, and then the frames.
 pub fn update_lines(latest: Update, told: View?) -> Text {
   var lines = if told == latest.view { "" } else { changed_lines(latest.view, told) }
+  if latest.catch_up is some(guess) { lines.add(estimate_line(guess)) }
   for numbered in latest.frames { lines.add(frame_line(numbered)) }
   lines
 }
@@ -63,6 +65,13 @@ fn view_lines(view: View) -> List<Text> {
     if view.speaker is some(name) { "floor taken {name}\n" } else { "floor free\n" },
   ]
 }
+
+fn estimate_line(guess: Estimate) -> Text {
+  time_needed = guess.time_needed.map(needed => "{whole_seconds(needed)}") else "unknown"
+  "catch_up {whole_seconds(guess.behind_by)} {time_needed}\n"
+}
+
+fn whole_seconds(duration: Duration) -> Int { duration.round_up(1s).seconds() }
 
 fn frame_line(numbered: NumberedFrame) -> Text {
   NumberedFrame { number, frame } = numbered

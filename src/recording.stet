@@ -26,7 +26,8 @@ pub fn Frame.is_pause(self) -> Bool {
 
 type Entry {
   frame: Frame,
-  pause_length: Size,  // how many frames in a row have been a pause, up to and including this one
+  pause_length: Size,   // how many frames in a row have been a pause, up to and including this one
+  trimmed_count: Size,  // how many frames were known to be trimmed once this one was added
 }
 
 pub type Recording {
@@ -64,8 +65,10 @@ pub fn Recording.append(edit self, take frame: Frame) {
 
   pause_before: Size = @entries.get(@size() - 1)?.pause_length else 0
   pause_length: Size = if frame.is_pause() { pause_before + 1 } else { 0 }
+  trimmed_before: Size = @entries.get(@size() - 1)?.trimmed_count else 0
+  trimmed_count = trimmed_before + Int(pause_length > kept_at_start + kept_at_end)
   if frame.holds_speech() { @speech_end = @size() + 1 }
-  @entries.put(@size(), Entry { frame, pause_length })
+  @entries.put(@size(), Entry { frame, pause_length, trimmed_count })
 }
 
 // What becomes of a frame for someone who's catching up. The newest frames of a long pause are
@@ -88,4 +91,11 @@ pub fn Recording.fate(self, number: Size) -> Fate {
   }
 
   if frames_ahead == kept_at_end { :trimmed } else { :undecided }
+}
+
+// How many frames are trimmed, from frame `start` on.
+pub fn Recording.trimmed_from(self, start: Size) -> Int {
+  // This is the entry that decided the fate of the frame before `start`.
+  deciding = @entries.get(start - 1 + kept_at_end) else return 0
+  @entries.at(@size() - 1).trimmed_count - deciding.trimmed_count
 }

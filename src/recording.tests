@@ -32,3 +32,14 @@ test "a marked silence is kept whole, while the pause beside it is trimmed" {
   prayer = "P".repeat(100)
   expect fates("{prayer}.................{prayer}") == "{prayer}..........xx.....{prayer}"
 }
+
+type PauseLength = Int where 0 <= it <= 30
+
+test "the count of trimmed frames agrees with their fates" (pauses: List<PauseLength>) {
+  symbols = pauses.map(length => ".".repeat(length)).join("S")
+  recorded = recording_of(symbols)
+  shown = fates(symbols)
+  for start in 0..=symbols.size {
+    expect recorded.trimmed_from(start) == shown[start..].count("x")
+  }
+}

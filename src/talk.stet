@@ -14,6 +14,7 @@ import ./sound { frame_duration }
 import ./update { View }
 
 const max_line_size = 1024
+const estimate_interval = 5s
 const ticked = tasks.Notify.new()
 
 // Frames go out no faster than they can be played, so confirming them early doesn't get anyone to
@@ -108,7 +109,12 @@ fn run(session: Session, command: Command) fails Refusal {
 }
 
 // What one connection has been sent.
-type Feed { allowance: Bucket, told: View? = none, last_tick: u32? = none }
+type Feed {
+  allowance: Bucket,
+  told: View? = none,
+  last_tick: u32? = none,
+  next_estimate_at: MonotonicTime = MonotonicTime.distant_past(),
+}
 
 fn Feed.is_due(self) -> Bool { @last_tick != Ticks.current() }
 
@@ -116,9 +122,16 @@ fn Feed.is_due(self) -> Bool { @last_tick != Ticks.current() }
 fn Feed.next_lines(edit self, session: Session) -> Text? {
   now = Clock.monotonic()
   limit = @allowance.remaining(listening_pace, now)
-  latest = try shared_state.change(Shared, (state, _) => state.deliver(session, limit))
+  var latest = try shared_state.change(Shared, (state, _) => state.deliver(session, limit))
   for _ in latest.frames {
     :allowed = @allowance.try_take(listening_pace, now) else panic("the limit was exceeded")
+  }
+
+  // A listener gets an estimate as soon as they fall behind, and after that only now and then.
+  if @told?.standing == latest.view.standing and now < @next_estimate_at {
+    latest.catch_up = none
+  } else {
+    @next_estimate_at = now + estimate_interval
   }
 
   lines = protocol.update_lines(latest, @told)

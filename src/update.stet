@@ -1,4 +1,5 @@
 // What the relay tells a listener.
+import ./estimate { Estimate }
 import ./recording { Frame }
 
 pub type Phase = waiting | open | ended
@@ -16,4 +17,9 @@ pub data View {
 }
 
 pub data NumberedFrame { number: Size, frame: Frame }
-pub data Update { view: View, frames: List<NumberedFrame> }
+
+pub data Update {
+  view: View,
+  catch_up: Estimate?,  // for a listener who is behind
+  frames: List<NumberedFrame>,
+}

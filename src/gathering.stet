@@ -36,6 +36,11 @@ pub type Gathering {
   members: Table<Text, Member> = Table(),
   turns: Floor = Floor.new(),
 }
+  // Nothing moves a listener on but sending them frames, or takes them back but joining again.
+  claim every method except [deliver, join] {
+    every name: Text { @next_for(name) == (old self).next_for(name) }
+  }
+
   // **Marks.** A frame is marked exactly if it's recorded during a prayer.
   claim every method {
     every number in old @recorded.size()..@recorded.size() {
@@ -73,6 +78,14 @@ spec fn has_heard_the_others(listener: Place, recorded: Recording, name: Str) ->
   }
 }
 
+spec fn Gathering.next_for(self, name: Str) -> Int { @members.get(name)?.place.next else 0 }
+
+spec fn Gathering.leaves_others_alone(self, earlier: Gathering, name: Str) -> Bool {
+  every other: Text {
+    other == name or @members.get(other) == earlier.members.get(other)
+  }
+}
+
 pub fn Gathering.new(leader: Str, speech_level: Level) -> Gathering {
   Gathering { leader, speech_level }
 }
@@ -95,6 +108,17 @@ fn Gathering.phase(self) -> Phase {
 // A member who has been here before resumes where they left off. `last_heard` stands in for any
 // confirmation that was lost with their last connection.
 pub fn Gathering.join(edit self, name: Str, last_heard: Size? = none) -> Session fails Refusal {
+  claim @leaves_others_alone(old self, name)
+  claim if succeeds and not (old @members).has(name) { @next_for(name) == 0 }
+
+  // Nothing that they've heard is repeated, and nothing that they haven't is passed over.
+  claim if succeeds and (old @members).get(name) is some(earlier) {
+    @members.at(name).place.unconfirmed.is_empty()
+      and @next_for(name)
+        == (earlier.place.unconfirmed.first_where(sent => sent > (last_heard else -1))
+          else earlier.place.next)
+  }
+
   edit member = @members.get_or_insert(name, Member {})
   if last_heard is some(number) and not member.place.confirm(number) { fail :not_sent }
   member.place.rewind()
@@ -221,6 +245,28 @@ fn Gathering.record_silence(edit self, count: Size) {
 // Returns what to send a listener next, with up to `limit` frames, or none if their session has
 // been replaced.
 pub fn Gathering.deliver(edit self, session: Session, limit: Int) -> Update? {
+  spec from = (old self).next_for(session.name)
+
+  claim @leaves_others_alone(old self, session.name)
+  claim if result is none { identical(self, old self) }
+
+  // **Delivery.** The frames are the recording's own, in order, and include all that are owed.
+  claim if result is some(latest) {
+    from <= @next_for(session.name)
+      and place.is_rising(latest.frames.map(sent => sent.number))
+      and every sent in latest.frames {
+        from <= sent.number < @next_for(session.name) and sent.frame == @recorded.frame(sent.number)
+      }
+  }
+
+  claim if result is some(latest) {
+    every number in from..@next_for(session.name) {
+      if place.is_owed(@recorded.frame(number), session.name) {
+        latest.frames.any(sent => sent.number == number)
+      }
+    }
+  }
+
   if not @is_current(session) { return none }
   edit member = @members.at_to_edit(session.name)
   numbers: List<Size> = if member.is_away {

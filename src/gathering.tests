@@ -322,3 +322,18 @@ test "everyone hears every word once and in order, and before they speak" (steps
     expect call.words_heard(name) == words and call.view(name).standing is :finished
   }
 }
+
+// ## The longest gathering
+
+test "a gathering ends by itself after four hours, and a latecomer can still finish it" {
+  set_time_limit(120s)
+  var call = Call.begin([])
+  _ = call.speaker_after("lee", :hand)
+  call.talk("lee", 10)
+  call.now += 5h
+  call.join("ann")
+  call.pass(30)
+
+  expect call.state.recorded.size() == 720_000 and call.view("ann").phase is :ended
+  expect call.words_heard("ann").size == 10 and call.view("ann").standing is :finished
+}

@@ -1,0 +1,130 @@
+// Holds a short gathering on the built relay, over real sockets and in real time. The leader
+// speaks, pauses, marks a silence and speaks again, while a hundred members join one after another.
+import codec
+import exec
+import net
+import settings
+import tasks
+import server/listener { Connection }
+
+const member_count = 100
+const frames_per_sentence = 100
+const prayer_frames = 50
+
+// The numbers of the frames that a member played.
+data Heard { speech: List<Int> = [], prayer: List<Int> = [], pause: List<Int> = [] }
+
+fn token_of(name: Str) -> Text { "a-test-token-for-{name}" }
+
+fn with_connection<R: Owned, E>(
+  port: net.Port,
+  name: Str,
+  converse: fn(edit Connection) -> R fails E,
+) -> R {
+  socket = net.connect("127.0.0.1", port)
+  var connection = listener.wrap_outgoing(socket.id(), 30s)
+  connection.send("join {token_of(name)}\n")
+  converse(edit connection)
+}
+
+fn read_line(edit connection: Connection) -> Text { connection.read_line(2000).utf8_lossy() }
+
+// Returns a frame's number and kind.
+fn parse_frame(line: Str) -> (Int, Text)? {
+  ["frame", number, kind, ..] = line.words().list() else return none
+  (try number.to_int(), kind)
+}
+
+// Reads one of the leader's lines, and confirms it at once if it's a frame.
+fn read_and_confirm(edit connection: Connection) -> Text {
+  line = read_line(edit connection)
+  if line.starts_with("refused") { panic("the leader was refused") }
+  if parse_frame(line) is some((number, _)) { connection.send("heard {number}\n") }
+  line
+}
+
+fn wait_for(edit connection: Connection, wanted: Str, count: Int = 1) {
+  var seen = 0
+  while seen < count {
+    if read_and_confirm(edit connection).contains(wanted) { seen += 1 }
+  }
+}
+
+fn say_sentence(edit connection: Connection) {
+  samples = codec.base64(List.filled_by(640, index => u8(index % 100)))
+  for _ in 0..frames_per_sentence / 10 {
+    connection.send("voice {samples}\n".repeat(10))
+
+    // A speaker has to go on listening, or they'd fall behind.
+    while connection.wait_for_input_or(tasks.Notify.new(), 150ms, () => false) is :input {
+      _ = read_and_confirm(edit connection)
+    }
+  }
+}
+
+fn lead(edit connection: Connection) {
+  connection.send("begin\nhand\n")
+  wait_for(edit connection, "floor taken leader")
+  say_sentence(edit connection)
+  wait_for(edit connection, " pause", count: 150)
+  connection.send("pray\n")
+  wait_for(edit connection, " prayer", count: prayer_frames)
+  connection.send("amen\n")
+  say_sentence(edit connection)
+  connection.send("end\n")
+  wait_for(edit connection, "you finished")
+}
+
+fn listen(edit connection: Connection) -> Heard {
+  var heard = Heard {}, previous = -1
+  loop {
+    line = read_line(edit connection)
+    if line == "you finished" { return heard }
+    (number, kind) = parse_frame(line) else continue
+    if number <= previous { panic("a frame came twice, or out of order") }
+    previous = number
+    match kind {
+      "speech" => heard.speech.push(number)
+      "prayer" => heard.prayer.push(number)
+      else => heard.pause.push(number)
+    }
+
+    _ = tasks.sleep(20ms)
+    connection.send("heard {number}\n")
+    connection.flush()
+  }
+}
+
+fn main() {
+  program = Env.get("PROGRAM") else panic("PROGRAM isn't set")
+  port = settings.port("PORT") else panic("PORT isn't set")
+  names = List.filled_by(member_count, index => "member{index}")
+  tokens = (names + ["leader"]).map(name => "{name}:{token_of(name)}").join(",")
+  command = exec.any_program(program, ["--listen", "127.0.0.1:{port}", "--leader", "leader"])
+  start = exec.Start {
+    output: :pipe,
+    error: :inherit,
+    env: [exec.Variable { name: "TOKENS", value: tokens }],
+  }
+
+  :started(relay) = exec.start(command, start) else panic("the relay didn't start")
+  if Exec.stream(relay, :output)?.next() is none { panic("the relay didn't start") }
+
+  (_, members) = tasks.all(
+    () => with_connection(port, "leader", connection => lead(edit connection)),
+    () => tasks.map_index(member_count, index => {
+      _ = tasks.sleep(60ms * index)
+      with_connection(port, names[index], connection => listen(edit connection))
+    }),
+  )
+
+  earliest = members[0]
+  if earliest.speech.size != 2 * frames_per_sentence { panic("speech was lost") }
+  if earliest.prayer.size < prayer_frames { panic("the marked silence was shortened") }
+  if members.any(heard => heard.speech != earliest.speech or heard.prayer != earliest.prayer) {
+    panic("a latecomer missed something")
+  }
+
+  if members[member_count - 1].pause.size >= earliest.pause.size { panic("no pause was trimmed") }
+  if exec.stop(relay, :term, 10s) is not :exited(0) { panic("the relay didn't stop cleanly") }
+}

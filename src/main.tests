@@ -192,3 +192,33 @@ test "a latecomer is told when they'll catch up, at once and then every five sec
     expect receive("ann") == "catch_up 9 7\n"
   })
 }
+
+test "a voice that outruns the clock is refused" {
+  with_relay(() => {
+    begin()
+    var lines = receive("lee")
+    for _ in 0..6 {
+      confirmation = frame_numbers(lines).last().map(number => "heard {number}\n") else ""
+      lines = send("lee", confirmation + voice_line(1000).repeat(30))
+    }
+
+    expect lines.contains("refused too_fast\n")
+  })
+}
+
+test "a higher speech level makes a noisy room's hum a pause" {
+  flags: List<Str> = [
+    tokens,
+    "--listen",
+    "127.0.0.1:8090",
+    "--leader",
+    "lee",
+    "--speech-level",
+    "500",
+  ]
+  scenarios.run(main, settings: flags, () => {
+    begin()
+    _ = send("lee", voice_line(499))
+    expect join("ann").contains(" pause lee ")
+  })
+}

@@ -1,0 +1,16 @@
+import ./helpers { tone }
+
+test "a frame number is digits alone, and has to be in range" {
+  expect parse_command("heard 0") == :heard(0)
+  number = each("", "-1", "+1", "1.5", "1 2", "9223372036854775807", "99999999999999999999")
+  expect parse_command("heard {number}") is none
+}
+
+test "a voice has exactly one frame of samples" {
+  expect parse_command("voice {codec.base64(tone(7))}") == :voice(tone(7))
+  expect parse_command("voice {codec.base64(List.filled(each(0, 639, 641), u8(0)))}") is none
+}
+
+test "no line is both a join and a command" (line: List<u8>) {
+  expect parse_join(line) is none or parse_command(line) is none
+}

@@ -36,9 +36,15 @@ pub type Gathering {
   members: Table<Text, Member> = Table(),
   turns: Floor = Floor.new(),
 }
+  // What has been said is never changed or lost.
+  claim every method { @recorded.continues(old @recorded) }
+
   // Nothing moves a listener on but sending them frames, or takes them back but joining again.
   claim every method except [deliver, join] {
     every name: Text { @next_for(name) == (old self).next_for(name) }
+  }
+  claim every method except [deliver, join, run] {
+    every name: Text { @members.get(name) == (old @members).get(name) }
   }
 
   // **Marks.** A frame is marked exactly if it's recorded during a prayer.
@@ -52,9 +58,6 @@ pub type Gathering {
   claim if @turns.speaker is some(name) {
     @members.get(name) is some(member) and has_heard_the_others(member.place, @recorded, name)
   }
-
-  // What has been said is never changed or lost.
-  claim every method { @recorded.continues(old @recorded) }
 
   // **No voice from the past.**
   claim every method {
@@ -142,6 +145,20 @@ pub fn Gathering.run(edit self, session: Session, command: Command, now: Monoton
     fails Refusal {
   claim if command is :lead(_) and session.name != old @leader {
     fails and identical(self, old self)
+  }
+
+  // A frame counts as heard only when its own listener says so.
+  claim @leaves_others_alone(old self, session.name)
+  claim every sent in (old @members).at(session.name).place.unconfirmed {
+    @members.at(session.name).place.unconfirmed.has(sent)
+      == not (succeeds and command is :heard(number) and sent <= number)
+  }
+
+  // A prayer lasts from `pray` until `amen` or the end.
+  claim @is_praying == match command {
+    :lead(:pray) if succeeds => true
+    :lead(:amen | :end) if succeeds => false
+    else => old @is_praying
   }
 
   if not @is_current(session) { fail :replaced }
@@ -265,6 +282,12 @@ pub fn Gathering.deliver(edit self, session: Session, limit: Int) -> Update? {
         latest.frames.any(sent => sent.number == number)
       }
     }
+  }
+
+  // Sending a frame doesn't make it heard.
+  claim if result is some(latest) {
+    @members.at(session.name).place.unconfirmed
+      == (old @members).at(session.name).place.unconfirmed + latest.frames.map(sent => sent.number)
   }
 
   if not @is_current(session) { return none }

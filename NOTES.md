@@ -13,3 +13,17 @@
 4. I speak only in my turn, and only once I've heard every word that the others have said.
 5. Pauses are trimmed only while I'm behind. Once I'm live, I hear everything.
 6. Only members get in, and only the leader begins, ends, marks a silence or cuts a turn short.
+
+## Other rules
+- A trimmed pause keeps its first 200 ms and its last 100 ms, so one of 300 ms or less is left whole.
+- A listener becomes live within 0.3 s of the present, and is behind again beyond 1.5 s.
+- The gathering's time runs from `begin`. When no voice has come for 200 ms, that time is recorded as silence.
+- The speaker may go on speaking during a prayer, and all of their pauses are then kept.
+- A mark applies to the present, even if the leader is catching up. It stays on if the leader's connection drops.
+- One person speaks at a time. The floor goes to the first in line who is ready, and those who aren't keep their places. The leader needs a turn too, but goes to the front of the line.
+- Stepping away, hanging up or reconnecting gives up a turn or a place in line, but never a place in the recording.
+- A speaker who falls behind has their voice refused, and not saved for later. At ten seconds behind they lose their turn.
+- A voice may arrive up to two seconds ahead of real time. Frames go out at most one second ahead of it.
+- The estimate assumes that the gathering will go on pausing as it has for the last ten minutes. It's `unknown` if that wouldn't catch the listener up within the gathering's four hours. After the end, it's the time that's left to listen.
+- A gathering ends by itself after four hours. Once it has ended it can't begin again, but any member may still hear it until the relay stops.
+- A member has one connection at a time, and a new one replaces the old. Once they've joined, it may stay silent for any length of time.

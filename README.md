@@ -1,3 +1,84 @@
 # Catch Up With the Gathering
 
 A voice relay that lets latecomers hear a gathering from the start and catch up through shortened pauses, and then admits them to the live conversation.
+
+It spares the silences that the leader marks for prayer. One run of the relay carries one gathering, of up to four hours, and keeps it only in memory: about 140 MB for each hour of sound.
+
+## Running it
+
+    stet build
+    TOKENS=lee:replace-this-token-1,ann:replace-this-token-2 tmp/main --listen 127.0.0.1:7400 --leader lee
+
+`TOKENS` lists the members. Each has a one-word name, and a token that should be 16 random bytes in hex. The relay speaks plain TCP, so put a TLS tunnel or a VPN in front of it to reach people's homes.
+
+A frame is judged to hold speech if the root mean square of its samples, around their mean, is at least 100. If a noisy room leaves no pauses to trim, raise that with `--speech-level`.
+
+To try it, run this in bash while the relay is up. Lee begins the gathering, and Ann comes three seconds late.
+
+    exec 3<>/dev/tcp/127.0.0.1/7400; printf 'join replace-this-token-1\nbegin\n' >&3
+    sleep 3
+    exec 4<>/dev/tcp/127.0.0.1/7400; printf 'join replace-this-token-2\n' >&4; head -n 9 <&4
+
+She sees something like this:
+
+    welcome ann
+    gathering open
+    prayer off
+    you behind
+    hand down
+    floor free
+    catch_up 3 1
+    frame 0 pause
+    frame 1 pause
+
+## The protocol
+
+Each message is one line. A frame is 20 ms of sound. Its SAMPLES are 640 bytes in base64: 320 signed 16-bit samples at 16 kHz, low byte first.
+
+| A client sends | To |
+|-|-|
+| `join TOKEN [N]` | Sign in, as its first line. On reconnecting, N is the last frame that it played |
+| `heard N` | Confirm that it has played everything that it was sent, up to frame N |
+| `away`, `back` | Stop the frames, and resume them from the same place |
+| `hand` | Ask for a turn, which it may do while it's still catching up |
+| `voice SAMPLES` | Speak one frame, in its turn |
+| `done` | End its turn, or lower its hand |
+| `begin`, `end` | Begin or end the gathering (the leader only) |
+| `pray`, `amen` | Begin or end a marked silence (the leader only) |
+| `next` | End the speaker's turn (the leader only) |
+
+| The relay sends | Meaning |
+|-|-|
+| `welcome NAME` | The token was good. The next five lines follow it, and each comes again when it changes |
+| `gathering waiting`, `open` or `ended` | |
+| `prayer on` or `off` | Whether the present moment is marked |
+| `you behind`, `live`, `away` or `finished` | `finished` means that the gathering has ended, and this listener has heard all of it |
+| `hand up` or `down` | Whether this member is in line for a turn |
+| `floor taken NAME` or `floor free` | Whose turn it is at present |
+| `frame N KIND [NAME SAMPLES]` | Frame N, whose KIND is `speech`, `prayer` or `pause`. Without samples, it's 20 ms of silence |
+| `catch_up BEHIND WAIT` | Every five seconds while behind: by how many seconds, and roughly how many it will take to catch up, or `unknown` |
+| `refused WHY` | A command did nothing: `behind`, `not_your_turn`, `too_fast`, `full`, `not_leader`, `not_open`, `already_begun`, `not_sent` or `replaced`. A command that works has no reply of its own |
+| `bye WHY` | The connection is closing: `bad_token`, `bad_line`, `not_sent`, `replaced`, `try_later` or `stopping` |
+
+The relay knows what someone has heard only from their client, so a client has to:
+- Play each frame for its full 20 ms, silent ones too. A gap in the numbers is a trimmed pause or the member's own voice, and takes no time.
+- Send `heard` after playing a frame and never before, at least every 100 ms while it's playing, even in its own turn. The relay sends at most 50 unconfirmed frames.
+- Keep its unplayed frames across `away` and `back`, but drop them when it reconnects, since they're sent again.
+
+## What's proved
+
+Here "heard" means that the listener's client confirmed it.
+- Frames are handed to a listener in order and unchanged. None is skipped that holds speech or is marked for prayer, apart from the listener's own voice.
+- A newcomer starts at the first frame. Someone who reconnects resumes at the first frame that they hadn't heard, and no frame is repeated in any other way.
+- Every frame that's recorded during a prayer is marked, and nothing that's recorded ever changes.
+- No pause is trimmed for a listener whom the relay counts as live.
+- A voice enters the gathering only if its speaker has the floor, isn't away, is within a second and a half of the present, and has heard every word that the others have said.
+- The leader's commands are refused from anyone else.
+
+## What's only tested
+
+- Judging what's speech, how much of a pause is trimmed, that listeners do catch up and get their turns, and the estimate.
+- That a marked silence is recorded with as many frames as the clock says it lasted.
+- Signing in, reading and writing the protocol's lines, and their pace. test/run.stet holds a gathering of a hundred members on the built relay.
+
+Refusing a voice when memory runs short is neither proved nor tested. NOTES.md has the open questions, and the smaller rules.

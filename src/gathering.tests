@@ -188,6 +188,135 @@ test "after the end nobody speaks, and a latecomer still hears it all" {
   expect call.words_heard("ann").size == 100 and call.view("ann").standing is :finished
 }
 
+// ## A speaker's own voice
+
+// Lee has the floor, and he and Ann have heard all that they were sent.
+fn Call.begin_with_lee_speaking() -> Call {
+  var call = Call.begin(["ann"])
+  expect call.speaker_after("lee", :hand) == "lee"
+  call
+}
+
+// Runs frames of a voice that arrive at one instant, and returns why any of them were refused.
+fn Call.burst(edit self, name: Str, frames: Int, amplitude: Int = 1000) -> List<Refusal> {
+  command = Command.voice(tone(amplitude))
+  var refusals = List<Refusal>()
+  for _ in 0..frames {
+    @run(name, command) catch reason { refusals.push(reason) }
+  }
+
+  refusals
+}
+
+// What became of Lee's 500 frames. Each is known by its loudness, which is 1000 more than its
+// index.
+data Hiccup {
+  heard: List<Int> = [],    // by Ann
+  refused: List<Int> = [],  // as `behind`
+  arrived_behind: List<Int> = [],
+  was_told_behind: Bool = false,
+}
+
+// Lee speaks 500 frames in real time. Two seconds in, his connection freezes both ways, and then
+// delivers everything in order.
+fn speak_through(freeze: Duration) -> Hiccup {
+  var call = Call.begin_with_lee_speaking(), hiccup = Hiccup {}, on_the_way = List<Int>()
+  for index in 0..500 {
+    is_frozen = 2s <= 20ms * index < 2s + freeze
+    call.devices["lee"].is_playing = not is_frozen
+    on_the_way.push(index)
+    if not is_frozen {
+      for arrived in replace(edit on_the_way, []) {
+        if call.view("lee").standing is :behind { hiccup.arrived_behind.push(arrived) }
+        call.run("lee", :voice(tone(1000 + arrived))) catch :behind { hiccup.refused.push(arrived) }
+      }
+    }
+
+    call.pass(1)
+    expect call.view("lee").speaker == "lee"
+    if call.view("lee").standing is :behind { hiccup.was_told_behind = true }
+  }
+
+  call.pass(200)
+  hiccup.heard = call.devices["ann"].played.filter_map(
+    each => Int(try (try each.frame.voice).samples.value.le16(0)) - 1000
+  )
+  hiccup
+}
+
+test "a speaker's words all arrive after a short freeze" {
+  hiccup = speak_through(each(800ms, 1s, 1.2s, 1.5s))
+  expect hiccup.heard.size == 500 and hiccup.heard == List.filled_by(500, index => index)
+  expect hiccup.refused.is_empty() and not hiccup.was_told_behind
+}
+
+test "after a long freeze a speaker keeps their turn, and loses what arrives while they're behind" {
+  hiccup = speak_through(each(1.52s, 3s))
+  expect hiccup.was_told_behind and hiccup.refused == hiccup.arrived_behind
+
+  // He's live again once he has played the second of silence that he was sent.
+  last_refused = hiccup.refused.last() else panic("nothing was refused")
+  expect hiccup.refused == List.filled_by(last_refused - 99, index => 100 + index)
+  expect last_refused <= 100 + 150 + 50
+  expect hiccup.heard
+    == List.filled_by(500, index => index).filter(index => not hiccup.refused.has(index))
+}
+
+test "a burst is recorded as far as the voice's pace allows, and leaves its speaker live" {
+  (frames, recorded) = each((95, 95), (130, 100))
+  var call = Call.begin_with_lee_speaking()
+  expect call.burst("lee", frames) == List.filled(frames - recorded, Refusal.too_fast)
+  expect call.view("lee").standing is :live
+
+  call.pass(100)
+  expect call.words_heard("ann").size == recorded
+}
+
+test "a burst enters with a second and a half of silence left to hear, and not with more" {
+  var call = Call.begin(["ann"])
+  _ = call.speaker_after("ann", :hand)
+  call.devices["ann"].is_playing = false
+  (silence, recorded) = each((75, 20), (76, 0))
+  call.pass(silence)
+  expect call.burst("ann", 20) == List.filled(20 - recorded, Refusal.behind)
+
+  call.pass(20)
+  expect call.words_heard("lee").size == recorded
+}
+
+test "a speaker's own voice is no part of the ten seconds that cost them their turn" {
+  var call = Call.begin_with_lee_speaking()
+  call.devices["lee"].is_playing = false
+  call.pass(1)
+  call.talk("lee", each(50, 600))
+  call.pass(499)
+  expect call.view("ann").speaker == "lee"
+  call.pass(1)
+  expect call.view("ann").speaker is none
+}
+
+test "a member's own voice, loud or quiet, is in neither figure of their estimate" {
+  var call = Call.begin_with_lee_speaking()
+  call.devices["lee"].is_playing = false
+  call.run("lee", :lead(:pray))
+  call.pass(55)
+  call.run("lee", :lead(:amen))
+  call.talk("lee", 20, amplitude: each(1000, 5))
+  call.run("lee", :lead(:pray))
+  call.pass(45)
+  call.run("lee", :lead(:end))
+  expect call.state.catch_up("lee") == Estimate { behind_by: 2s, time_needed: 2s }
+}
+
+test "a member's own last words don't keep them from another turn" {
+  var call = Call.begin_with_lee_speaking()
+  call.devices["lee"].is_playing = false
+  call.pass(1)
+  call.talk("lee", 10)
+  call.run("lee", :done)
+  expect call.speaker_after("lee", :hand) == "lee"
+}
+
 // ## Prayer
 
 fn Call.marked_silence_heard(self, name: Str) -> Duration {

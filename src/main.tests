@@ -206,6 +206,24 @@ test "a voice that outruns the clock is refused" {
   })
 }
 
+test "frames that arrive at once are all heard, up to two seconds of them" {
+  with_relay(() => {
+    (frames, recorded) = each((95, 95), (130, 100))
+    begin()
+    reply = send("lee", voice_line(1000).repeat(frames))
+    expect not reply.contains("behind")
+    expect reply.count("refused too_fast\n") == frames - recorded
+
+    var lines = join("ann")
+    for _ in 0..20 {
+      last = frame_numbers(lines).last() else panic("no frame was sent")
+      lines.add(send("ann", "heard {last}\n"))
+    }
+
+    expect lines.count(" speech lee ") == recorded
+  })
+}
+
 test "a higher speech level makes a noisy room's hum a pause" {
   flags: List<Str> = [
     tokens,

@@ -71,8 +71,18 @@ pub type Gathering {
 spec fn Gathering.is_hearing_the_present(self, name: Str) -> Bool {
   @members.get(name) is some(member)
     and not member.is_away
-    and (@recorded.size() - member.place.position()) * sound.frame_duration.ms() <= 1500
+    and @ms_behind(name) <= 1500
     and has_heard_the_others(member.place, @recorded, name)
+}
+
+// How far behind a member is. Every frame from their place on counts, except their own voice.
+spec fn Gathering.ms_behind(self, name: Str) -> Int {
+  @recorded.count_of_others(@members.at(name).place.position(), name) * sound.frame_duration.ms()
+}
+
+spec fn Gathering.counts_as_live(self, name: Str) -> Bool {
+  member = @members.at(name)
+  not member.is_away and @ms_behind(name) <= if member.place.has_caught_up { 1500 } else { 300 }
 }
 
 spec fn has_heard_the_others(listener: Place, recorded: Recording, name: Str) -> Bool {
@@ -154,6 +164,19 @@ pub fn Gathering.run(edit self, session: Session, command: Command, now: Monoton
       == not (succeeds and command is :heard(number) and sent <= number)
   }
 
+  // **No word is lost.** A voice enters exactly if it's in turn, live and within its pace.
+  claim if command is :voice(samples) {
+    succeeds == (old self).may_speak(session, now)
+      and if succeeds { @has_just_recorded(old self, session.name, samples) }
+  }
+
+  // **A member's own voice never puts them behind.**
+  claim if command is :voice(_) {
+    @ms_behind(session.name) == (old self).ms_behind(session.name)
+  }
+
+  claim if command is :voice(_) and succeeds { @view(session.name).standing is :live | :finished }
+
   // A prayer lasts from `pray` until `amen` or the end.
   claim @is_praying == match command {
     :lead(:pray) if succeeds => true
@@ -183,13 +206,23 @@ pub fn Gathering.run(edit self, session: Session, command: Command, now: Monoton
   }
 }
 
+spec fn Gathering.may_speak(self, session: Session, now: MonotonicTime) -> Bool {
+  @is_current(session)
+    and @phase() is :open
+    and @turns.speaker == session.name
+    and @counts_as_live(session.name)
+    and @timekeeper.is_within_pace(now)
+}
+
+spec fn Gathering.has_just_recorded(self, earlier: Gathering, name: Str, samples: Samples) -> Bool {
+  @recorded.size() == earlier.recorded.size() + 1
+    and @recorded.frame(earlier.recorded.size()).voice is some(voice)
+    and voice.speaker == name
+    and voice.samples.value == samples
+}
+
 fn Gathering.speak(edit self, name: Str, samples: Samples, now: MonotonicTime) fails Refusal {
-  claim if succeeds {
-    @recorded.size() == old @recorded.size() + 1
-      and @recorded.frame(old @recorded.size()).voice is some(voice)
-      and voice.speaker == name
-      and voice.samples.value == samples
-  }
+  claim if succeeds { @has_just_recorded(old self, name, samples) }
 
   if @phase() is not :open { fail :not_open }
   if @standing(@members.at(name)) is not :live { fail :behind }
@@ -240,6 +273,18 @@ pub fn Gathering.tick(edit self, now: MonotonicTime) {
 }
 
 fn Gathering.pass_floor(edit self) {
+  // A speaker keeps their turn until they're over ten seconds behind.
+  claim if old @turns.speaker is some(name) {
+    (@turns.speaker == name) == (@ms_behind(name) <= 10_000)
+  }
+
+  // The floor isn't left free while someone in line is live and has heard the others.
+  claim if @turns.speaker is none {
+    every name in @turns.hands {
+      not (@counts_as_live(name) and has_heard_the_others(@members.at(name).place, @recorded, name))
+    }
+  }
+
   if @turns.speaker is some(name) and @members.at(name).place.lag(@recorded) > max_speaker_lag {
     @turns.end_turn()
   }
@@ -282,6 +327,15 @@ pub fn Gathering.deliver(edit self, session: Session, limit: Int) -> Update? {
         latest.frames.any(sent => sent.number == number)
       }
     }
+  }
+
+  // What a listener is told goes by how far behind they are.
+  claim if result is some(latest) and not @members.at(session.name).is_away {
+    (latest.view.standing is :behind) == not @counts_as_live(session.name)
+  }
+
+  claim if result is some(latest) and latest.catch_up is some(guess) {
+    guess.behind_by.ms() == @ms_behind(session.name)
   }
 
   // Sending a frame doesn't make it heard.

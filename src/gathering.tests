@@ -452,6 +452,61 @@ test "everyone hears every word once and in order, and before they speak" (steps
   }
 }
 
+// ## How far behind, counted one frame at a time
+
+// The frames from `start` on that aren't this member's own voice.
+fn Call.frames_of_others(self, name: Str, start: Size) -> List<Size> {
+  List
+    .filled_by(@state.recorded.size() - start, index => Size(start + index))
+    .filter(number => @state.recorded.frame(number).voice?.speaker != name)
+}
+
+fn Call.check_standing(self, name: Str) {
+  listener = @state.members.at(name).place
+  behind_by = 20ms * @frames_of_others(name, listener.position()).size
+  is_behind = behind_by > if listener.has_caught_up { 1.5s } else { 300ms }
+  expect (@view(name).standing is :behind) == is_behind
+  guess = @state.catch_up(name) else return
+  expect guess.behind_by == behind_by
+  if @view(name).phase is not :ended { return }
+
+  unsent = @frames_of_others(name, listener.next)
+    .count(number => @state.recorded.fate(number) is not :trimmed)
+  expect guess.time_needed == 20ms * (listener.unconfirmed.size + unsent)
+}
+
+type Gap = Int where 0 <= it <= 40
+
+// Some time passes, and then a burst of the speaker's voice arrives.
+data Phrase { is_playing: Bool, is_praying: Bool, gap: Gap, frames: Frames, is_loud: Bool }
+
+test "how far behind a member is leaves out their own voice, and nothing else" (
+  turns: List<(Person, List<Phrase>)>,
+) {
+  var call = Call.begin(["ann", "bob"])
+  for (person, phrases) in turns {
+    call.run("lee", :lead(:next))
+    call.run(person.name, :hand)
+    for phrase in phrases {
+      call.devices[person.name].is_playing = phrase.is_playing
+      call.run("lee", :lead(if phrase.is_praying { :pray } else { :amen }))
+      call.pass(phrase.gap)
+      was_behind = call.view(person.name).standing is :behind
+      refusals = call.burst(person.name, phrase.frames, if phrase.is_loud { 1000 } else { 5 })
+      expect was_behind or not refusals.has(:behind)
+      for name in call.devices.keys() { call.check_standing(name) }
+    }
+  }
+
+  // Reconnecting makes their own frames unsent again, along with the rest.
+  call.run("lee", :lead(:end))
+  for name in call.devices.keys() {
+    call.check_standing(name)
+    call.join(name)
+    call.check_standing(name)
+  }
+}
+
 // ## The longest gathering
 
 test "a gathering ends by itself after four hours, and a latecomer can still finish it" {

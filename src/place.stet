@@ -14,7 +14,7 @@ const max_live_lag = 75
 pub type Place {
   pub readonly next: Size = 0,                // the first frame that hasn't been sent or skipped
   pub readonly unconfirmed: List<Size> = [],  // the frames that have been sent but not yet heard
-  has_caught_up: Bool = false,
+  pub readonly has_caught_up: Bool = false,
 }
   claim is_rising(@unconfirmed)
   claim every number in @unconfirmed { number < @next }

@@ -45,6 +45,8 @@ pub type Recording {
   claim every number in @speech_end..@entries.size() {
     not @entries.at(number).frame.holds_speech()
   }
+  claim @speech_end <= @entries.size()
+  claim @speech_end == 0 or @entries.at(@speech_end - 1).frame.holds_speech()
 
 pub fn Recording.new() -> Recording { Recording {} }
 
@@ -59,6 +61,11 @@ pub spec fn Recording.continues(self, earlier: Recording) -> Bool {
     and every number in 0..earlier.size() { @frame(number) == earlier.frame(number) }
 }
 
+// How many frames, from frame `start` on, aren't this member's own voice.
+pub spec fn Recording.count_of_others(self, start: Int, name: Str) -> Int {
+  range_list(start, @size()).count(number => not @frame(number).is_from(name))
+}
+
 pub fn Recording.append(edit self, take frame: Frame) {
   claim @continues(old self)
   claim @size() == old @size() + 1 and @frame(old @size()) == old frame
@@ -67,8 +74,9 @@ pub fn Recording.append(edit self, take frame: Frame) {
   pause_length: Size = if frame.is_pause() { pause_before + 1 } else { 0 }
   trimmed_before: Size = @entries.get(@size() - 1)?.trimmed_count else 0
   trimmed_count = trimmed_before + Int(pause_length > kept_at_start + kept_at_end)
-  if frame.holds_speech() { @speech_end = @size() + 1 }
-  @entries.put(@size(), Entry { frame, pause_length, trimmed_count })
+  number = @size()
+  if frame.holds_speech() { @speech_end = number + 1 }
+  @entries.put(number, Entry { frame, pause_length, trimmed_count })
 }
 
 // What becomes of a frame for someone who's catching up. The newest frames of a long pause are

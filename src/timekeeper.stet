@@ -20,6 +20,10 @@ pub fn Timekeeper.new(now: MonotonicTime) -> Timekeeper {
   Timekeeper { recorded_until: now, allowance: Bucket.full(voice_pace, now) }
 }
 
+pub spec fn Timekeeper.is_within_pace(self, now: MonotonicTime) -> Bool {
+  @allowance.remaining(voice_pace, now) >= 1
+}
+
 // Accounts for one frame of a voice, or returns false if it's coming too fast.
 pub fn Timekeeper.admit_voice(edit self, now: MonotonicTime) -> Bool {
   if @allowance.try_take(voice_pace, now) is not :allowed { return false }

@@ -12,10 +12,9 @@ pub data Estimate {
 }
 
 // `frames_left` is the most that the gathering can still add, which is 0 once it has ended.
-pub fn catching_up(listener: Place, recorded: Recording, frames_left: Size) -> Estimate {
-  behind_by = frame_duration * listener.lag(recorded)
-  unsent = recorded.size() - listener.next - recorded.trimmed_from(listener.next)
-  to_play = listener.unconfirmed.size + unsent
+pub fn catching_up(listener: Place, recorded: Recording, name: Str, frames_left: Size) -> Estimate {
+  behind_by = frame_duration * listener.lag(recorded, name)
+  to_play = listener.unconfirmed.size + count_to_send(recorded, listener.next, name)
   if frames_left == 0 {
     return Estimate { behind_by, time_needed: frame_duration * to_play }
   }
@@ -28,4 +27,16 @@ pub fn catching_up(listener: Place, recorded: Recording, frames_left: Size) -> E
   frames_needed = to_play * recent / trimmed
   if frames_needed > frames_left { return Estimate { behind_by, time_needed: none } }
   Estimate { behind_by, time_needed: frame_duration * frames_needed }
+}
+
+// How many frames from frame `start` on are neither trimmed nor the listener's own voice. Some may
+// be both, as when their microphone was open during a pause.
+fn count_to_send(recorded: Recording, start: Size, name: Str) -> Int {
+  own_untrimmed = recorded.own_stretches(start, name)
+    .sum(own => untrimmed_from(recorded, own.start) - untrimmed_from(recorded, own.end))
+  untrimmed_from(recorded, start) - own_untrimmed
+}
+
+fn untrimmed_from(recorded: Recording, start: Size) -> Int {
+  recorded.size() - start - recorded.trimmed_from(start)
 }

@@ -71,18 +71,18 @@ pub type Gathering {
 spec fn Gathering.is_hearing_the_present(self, name: Str) -> Bool {
   @members.get(name) is some(member)
     and not member.is_away
-    and @ms_behind(name) <= 1500
+    and @time_behind(name) <= 1.5s
     and has_heard_the_others(member.place, @recorded, name)
 }
 
 // How far behind a member is. Every frame from their place on counts, except their own voice.
-spec fn Gathering.ms_behind(self, name: Str) -> Int {
-  @recorded.count_of_others(@members.at(name).place.position(), name) * sound.frame_duration.ms()
+spec fn Gathering.time_behind(self, name: Str) -> Duration {
+  sound.frame_duration * @recorded.count_of_others(@members.at(name).place.position(), name)
 }
 
 spec fn Gathering.counts_as_live(self, name: Str) -> Bool {
   member = @members.at(name)
-  not member.is_away and @ms_behind(name) <= if member.place.has_caught_up { 1500 } else { 300 }
+  not member.is_away and @time_behind(name) <= if member.place.has_caught_up { 1.5s } else { 300ms }
 }
 
 spec fn has_heard_the_others(listener: Place, recorded: Recording, name: Str) -> Bool {
@@ -172,10 +172,10 @@ pub fn Gathering.run(edit self, session: Session, command: Command, now: Monoton
 
   // **A member's own voice never puts them behind.**
   claim if command is :voice(_) {
-    @ms_behind(session.name) == (old self).ms_behind(session.name)
+    @time_behind(session.name) == (old self).time_behind(session.name)
   }
 
-  claim if command is :voice(_) and succeeds { @view(session.name).standing is :live | :finished }
+  claim if command is :voice(_) and succeeds { @counts_as_live(session.name) }
 
   // A prayer lasts from `pray` until `amen` or the end.
   claim @is_praying == match command {
@@ -225,7 +225,7 @@ fn Gathering.speak(edit self, name: Str, samples: Samples, now: MonotonicTime) f
   claim if succeeds { @has_just_recorded(old self, name, samples) }
 
   if @phase() is not :open { fail :not_open }
-  if @standing(@members.at(name)) is not :live { fail :behind }
+  if @standing(name) is not :live { fail :behind }
   if @turns.speaker != name { fail :not_your_turn }
   if not @timekeeper.admit_voice(now) { fail :too_fast }
   if @is_praying { @timekeeper.forget_lead(now) }
@@ -275,7 +275,7 @@ pub fn Gathering.tick(edit self, now: MonotonicTime) {
 fn Gathering.pass_floor(edit self) {
   // A speaker keeps their turn until they're over ten seconds behind.
   claim if old @turns.speaker is some(name) {
-    (@turns.speaker == name) == (@ms_behind(name) <= 10_000)
+    (@turns.speaker == name) == (@time_behind(name) <= 10s)
   }
 
   // The floor isn't left free while someone in line is live and has heard the others.
@@ -285,15 +285,16 @@ fn Gathering.pass_floor(edit self) {
     }
   }
 
-  if @turns.speaker is some(name) and @members.at(name).place.lag(@recorded) > max_speaker_lag {
+  if @turns.speaker is some(name)
+      and @members.at(name).place.lag(@recorded, name) > max_speaker_lag {
     @turns.end_turn()
   }
 
-  @turns.offer(name => @members.at(name).is_ready_to_speak(@recorded))
+  @turns.offer(name => @members.at(name).is_ready_to_speak(@recorded, name))
 }
 
-fn Member.is_ready_to_speak(self, recorded: Recording) -> Bool {
-  not @is_away and @place.is_live(recorded) and @place.position() >= recorded.speech_end
+fn Member.is_ready_to_speak(self, recorded: Recording, name: Str) -> Bool {
+  not @is_away and @place.is_live(recorded, name) and @place.position() >= recorded.speech_end
 }
 
 fn Gathering.record_silence(edit self, count: Size) {
@@ -335,7 +336,7 @@ pub fn Gathering.deliver(edit self, session: Session, limit: Int) -> Update? {
   }
 
   claim if result is some(latest) and latest.catch_up is some(guess) {
-    guess.behind_by.ms() == @ms_behind(session.name)
+    guess.behind_by == @time_behind(session.name)
   }
 
   // Sending a frame doesn't make it heard.
@@ -360,21 +361,23 @@ fn Gathering.view(self, name: Str) -> View {
   View {
     phase: @phase(),
     is_praying: @is_praying and @phase() is :open,
-    standing: @standing(@members.at(name)),
+    standing: @standing(name),
     speaker: @turns.speaker,
     has_hand_up: @turns.hands.has(name),
   }
 }
 
 fn Gathering.catch_up(self, name: Str) -> Estimate? {
-  member = @members.at(name)
-  if @standing(member) is not :behind { return none }
+  if @standing(name) is not :behind { return none }
   frames_left = if @phase() is :ended { 0 } else { max_frames - @recorded.size() }
-  estimate.catching_up(member.place, @recorded, frames_left)
+  estimate.catching_up(@members.at(name).place, @recorded, name, frames_left)
 }
 
-fn Gathering.standing(self, member: Member) -> Standing {
+fn Gathering.standing(self, name: Str) -> Standing {
+  claim (result is :live | :finished) == @counts_as_live(name)
+
+  member = @members.at(name)
   if member.is_away { return :away }
-  if @phase() is :ended and member.place.lag(@recorded) == 0 { return :finished }
-  if member.place.is_live(@recorded) { :live } else { :behind }
+  if @phase() is :ended and member.place.lag(@recorded, name) == 0 { return :finished }
+  if member.place.is_live(@recorded, name) { :live } else { :behind }
 }

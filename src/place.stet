@@ -43,10 +43,16 @@ pub fn Place.at_start() -> Place {
 // The first frame that the listener may have yet to hear.
 pub fn Place.position(self) -> Size { @unconfirmed.first() else @next }
 
-pub fn Place.lag(self, recorded: Recording) -> Int { recorded.size() - @position() }
+// How many frames the listener is behind. Their own voice never counts, since they aren't sent it.
+pub fn Place.lag(self, recorded: Recording, name: Str) -> Int {
+  claim max(result, 0) == recorded.count_of_others(@position(), name)
 
-pub fn Place.is_live(self, recorded: Recording) -> Bool {
-  @lag(recorded) <= if @has_caught_up { max_live_lag } else { caught_up_lag }
+  own_count = recorded.own_stretches(@position(), name).sum(own => own.end - own.start)
+  recorded.size() - @position() - own_count
+}
+
+pub fn Place.is_live(self, recorded: Recording, name: Str) -> Bool {
+  @lag(recorded, name) <= if @has_caught_up { max_live_lag } else { caught_up_lag }
 }
 
 // Moves on through the recording, and returns the numbers of up to `limit` frames to send.
@@ -67,11 +73,11 @@ pub fn Place.advance(edit self, recorded: Recording, name: Str, limit: Int) -> L
   }
 
   // **Nothing is trimmed for a live listener.**
-  claim if (old self).is_live(recorded) {
+  claim if (old self).is_live(recorded, name) {
     every number in old @next..@next { result.has(number) or recorded.frame(number).is_from(name) }
   }
 
-  is_live = @is_live(recorded)
+  is_live = @is_live(recorded, name)
   room = min(limit, max_unconfirmed - @unconfirmed.size)
   var numbers = List<Size>(), next = @next
   while next < recorded.size() {

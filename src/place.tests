@@ -14,8 +14,8 @@ test "a listener is live only once they've heard what was sent" {
   recorded = recording_of("S".repeat(40))
   var place = Place.at_start()
   expect place.advance(recorded, "ann", 50) == numbers(0, 40)
-  expect place.confirm(23) and not place.is_live(recorded)
-  expect place.confirm(24) and place.is_live(recorded)
+  expect place.confirm(23) and not place.is_live(recorded, "ann")
+  expect place.confirm(24) and place.is_live(recorded, "ann")
 }
 
 test "a live listener hears a whole pause, until they trail by over a second and a half" {
@@ -93,5 +93,5 @@ test "each word and marked silence is played once and in order, whatever happens
 
   expect player.played.is_sorted() and Set.of(player.played).size == player.played.size
   expect Set.of(player.played).has_all(Set.of(owed))
-  expect player.place.is_live(recorded)
+  expect player.place.is_live(recorded, "ann")
 }

@@ -18,21 +18,28 @@ pub fn Frame.holds_speech(self) -> Bool { @voice is some(voice) and voice.holds_
 
 pub fn Frame.is_from(self, name: Str) -> Bool { @voice is some(voice) and voice.speaker == name }
 
+fn Frame.has_same_speaker(self, other: Frame) -> Bool { @voice?.speaker == other.voice?.speaker }
+
 pub fn Frame.is_pause(self) -> Bool {
   claim result == not (@is_marked or (@voice is some(voice) and voice.holds_speech))
 
   not @holds_speech() and not @is_marked
 }
 
+// The frames `start..end`, which all have the same speaker, or all have none.
+pub data Stretch { start: Size, end: Size }
+
 type Entry {
   frame: Frame,
+  stretch_start: Size,  // where the stretch that this frame belongs to began
   pause_length: Size,   // how many frames in a row have been a pause, up to and including this one
   trimmed_count: Size,  // how many frames were known to be trimmed once this one was added
 }
 
 pub type Recording {
   entries: Table<Int, Entry> = Table(),
-  pub readonly speech_end: Size = 0,  // the number after the last frame that holds speech
+  voice_ends: Table<Text, Size> = Table(),  // the number after each speaker's last frame
+  pub readonly speech_end: Size = 0,        // the number after the last frame that holds speech
 }
   claim every number: Int { @entries.has(number) == (0 <= number < @entries.size()) }
   claim every number in 0..@entries.size() {
@@ -47,10 +54,25 @@ pub type Recording {
   }
   claim @speech_end <= @entries.size()
   claim @speech_end == 0 or @entries.at(@speech_end - 1).frame.holds_speech()
+  claim every number in 0..@entries.size() {
+    @entries.at(number).stretch_start <= number
+      and every earlier in @entries.at(number).stretch_start..number {
+        @entries.at(earlier).frame.has_same_speaker(@entries.at(number).frame)
+      }
+  }
+  claim every name: Text { (@voice_ends.get(name) else 0) <= @entries.size() }
+  claim every name: Text {
+    every number in (@voice_ends.get(name) else 0)..@entries.size() {
+      not @entries.at(number).frame.is_from(name)
+    }
+  }
 
 pub fn Recording.new() -> Recording { Recording {} }
 
-pub fn Recording.visit_tables(edit self, edit visitor: Visitor) { @entries.visit(edit visitor) }
+pub fn Recording.visit_tables(edit self, edit visitor: Visitor) {
+  @entries.visit(edit visitor)
+  @voice_ends.visit(edit visitor)
+}
 
 pub fn Recording.size(self) -> Size { @entries.size() }
 
@@ -75,8 +97,31 @@ pub fn Recording.append(edit self, take frame: Frame) {
   trimmed_before: Size = @entries.get(@size() - 1)?.trimmed_count else 0
   trimmed_count = trimmed_before + Int(pause_length > kept_at_start + kept_at_end)
   number = @size()
+  stretch_start = match @entries.get(number - 1) {
+    some(previous) if previous.frame.has_same_speaker(frame) => previous.stretch_start
+    else => number
+  }
+
   if frame.holds_speech() { @speech_end = number + 1 }
-  @entries.put(number, Entry { frame, pause_length, trimmed_count })
+  if frame.voice is some(voice) { @voice_ends.put(voice.speaker, number + 1) }
+  @entries.put(number, Entry { frame, stretch_start, pause_length, trimmed_count })
+}
+
+// The stretches of a member's own voice from frame `start` on, newest first. There are few to look
+// through from a member's place on, since they can only speak near the present.
+pub fn Recording.own_stretches(self, start: Size, name: Str) -> List<Stretch> {
+  claim @count_of_others(start, name) + result.sum(own => own.end - own.start)
+    == max(@size() - start, 0)
+
+  var stretches = List<Stretch>(), end: Size = @voice_ends.get(name) else 0
+  while end > start {
+    last = @entries.at(end - 1)
+    stretch = Stretch { start: max(start, last.stretch_start), end }
+    if last.frame.is_from(name) { stretches.push(stretch) }
+    end = stretch.start
+  }
+
+  stretches
 }
 
 // What becomes of a frame for someone who's catching up. The newest frames of a long pause are

@@ -294,7 +294,9 @@ fn Gathering.pass_floor(edit self) {
 }
 
 fn Member.is_ready_to_speak(self, recorded: Recording, name: Str) -> Bool {
-  not @is_away and @place.is_live(recorded, name) and @place.position() >= recorded.speech_end
+  not @is_away
+    and @place.is_live(recorded, name)
+    and not recorded.has_words_of_others(@place.position(), name)
 }
 
 fn Gathering.record_silence(edit self, count: Size) {

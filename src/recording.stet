@@ -39,7 +39,7 @@ type Entry {
 pub type Recording {
   entries: Table<Int, Entry> = Table(),
   voice_ends: Table<Text, Size> = Table(),  // the number after each speaker's last frame
-  pub readonly speech_end: Size = 0,        // the number after the last frame that holds speech
+  speech_end: Size = 0,                     // the number after the last frame that holds speech
 }
   claim every number: Int { @entries.has(number) == (0 <= number < @entries.size()) }
   claim every number in 0..@entries.size() {
@@ -53,7 +53,6 @@ pub type Recording {
     not @entries.at(number).frame.holds_speech()
   }
   claim @speech_end <= @entries.size()
-  claim @speech_end == 0 or @entries.at(@speech_end - 1).frame.holds_speech()
   claim every number in 0..@entries.size() {
     @entries.at(number).stretch_start <= number
       and every earlier in @entries.at(number).stretch_start..number {
@@ -122,6 +121,27 @@ pub fn Recording.own_stretches(self, start: Size, name: Str) -> List<Stretch> {
   }
 
   stretches
+}
+
+// Whether anyone but this member has said a word, from frame `start` on.
+pub fn Recording.has_words_of_others(self, start: Size, name: Str) -> Bool {
+  claim result == any number in start..@size() {
+    @frame(number).holds_speech() and not @frame(number).is_from(name)
+  }
+
+  var end = @speech_end
+  while end > start {
+    last = @entries.at(end - 1)
+    if last.frame.is_from(name) {
+      end = last.stretch_start
+    } else if last.frame.holds_speech() {
+      return true
+    } else {
+      end -= 1
+    }
+  }
+
+  false
 }
 
 // What becomes of a frame for someone who's catching up. The newest frames of a long pause are

@@ -1,28 +1,26 @@
 # Notes
 
 ## Open questions
-- Should a gathering outlive the relay? SPEC.md doesn't ask for it, and prayers are private. So one run of the relay carries one gathering, in memory, and stopping it forgets everything.
-- How near to the present is "live"? No network has zero delay, so a listener may trail by up to a second and a half. That allowance never covers a word: rule 4 is exact.
-- Can the leader mark a silence that's already over? No, since someone may have heard it trimmed by then. A mark runs from the leader's `pray` to their `amen`.
-- Does "every frame" include a listener's own voice? No. They heard it as they spoke, and it would come back as an echo.
+None.
 
 ## Rules that must always hold
 1. I hear every word that anyone else said, once and in order, however late I come and however often I step away.
 2. A silence that the leader marked for prayer is never shortened.
-3. My voice never enters the gathering while I'm still hearing the past.
+3. My voice never enters the gathering while I'm still hearing the past: while I have yet to hear a word of someone else's, or more than a second and a half of other frames.
 4. I speak only in my turn, and only once I've heard every word that the others have said.
 5. Pauses are trimmed only while I'm behind. Once I'm live, I hear everything.
 6. Only members get in, and only the leader begins, ends, marks a silence or cuts a turn short.
+7. In my turn, while I'm live and within the voice's pace, every frame that I speak enters the gathering, unless the relay is out of room.
+8. My own voice never puts me behind.
 
 ## Other rules
 - A trimmed pause keeps its first 200 ms and its last 100 ms, so one of 300 ms or less is left whole.
 - A listener becomes live within 0.3 s of the present, and is behind again beyond 1.5 s.
 - The gathering's time runs from `begin`. When no voice has come for 200 ms, that time is recorded as silence.
 - The speaker may go on speaking during a prayer, and all of their pauses are then kept.
-- A mark applies to the present, even if the leader is catching up. It stays on if the leader's connection drops.
-- One person speaks at a time. The floor goes to the first in line who is ready, and those who aren't keep their places. The leader needs a turn too, but goes to the front of the line.
+- A mark runs from the leader's `pray` to their `amen`, and can't be put on a silence that's over. It applies to the present, even if the leader is catching up, and stays on if the leader's connection drops.
+- One person speaks at a time. The floor goes to the first in line who is ready, which means live and with no word of anyone else's left to hear. Those who aren't keep their places. The leader needs a turn too, but goes to the front of the line.
 - Stepping away, hanging up or reconnecting gives up a turn or a place in line, but never a place in the recording.
-- A speaker who falls behind has their voice refused, and not saved for later. At ten seconds behind they lose their turn.
 - A voice may arrive up to two seconds ahead of real time. Frames go out at most one second ahead of it.
 - The estimate assumes that the gathering will go on pausing as it has for the last ten minutes. It's `unknown` if that wouldn't catch the listener up within the gathering's four hours. After the end, it's the time that's left to listen.
 - A gathering ends by itself after four hours. Once it has ended it can't begin again, but any member may still hear it until the relay stops.

@@ -65,6 +65,15 @@ The relay knows what someone has heard only from their client, so a client has t
 - Send `heard` after playing a frame and never before, at least every 100 ms while it's playing, even in its own turn. The relay sends at most 50 unconfirmed frames.
 - Keep its unplayed frames across `away` and `back`, but drop them when it reconnects, since they're sent again.
 
+## When a speaker's connection freezes
+
+How far behind a member is counts every frame that they have yet to hear or skip, and never their own voice. That one measure decides `you live` and `you behind`, `refused behind`, and when a speaker loses their turn. Their own voice is in neither figure of `catch_up`.
+
+While a speaker's connection is frozen, the relay records silence, which they then have to hear.
+- **A freeze of up to about a second and a half loses nothing.** The others hear a gap, and then every word. The margin is smaller by whatever the speaker already had left to hear.
+- **After a longer one, the speaker is told `you behind`.** All that they said during the freeze is `refused behind`, and so is what they say until they're told `you live`. None of it is saved for later, so they have to say it again. Catching up takes about a second, or longer during a prayer, whose silence is never trimmed.
+- They keep their turn, unless they fall more than ten seconds behind.
+
 ## What's proved
 
 Here "heard" means that the listener's client confirmed it.
@@ -72,13 +81,17 @@ Here "heard" means that the listener's client confirmed it.
 - A newcomer starts at the first frame. Someone who reconnects resumes at the first frame that they hadn't heard, and no frame is repeated in any other way.
 - Every frame that's recorded during a prayer is marked, and nothing that's recorded ever changes.
 - No pause is trimmed for a listener whom the relay counts as live.
-- A voice enters the gathering only if its speaker has the floor, isn't away, is within a second and a half of the present, and has heard every word that the others have said.
+- A voice enters the gathering only if its speaker has the floor, isn't away, has at most a second and a half of other frames left to hear, and has heard every word that the others have said.
+- While the gathering is open and there's memory for it, every frame from a live speaker who has the floor and is within the voice's pace is recorded unchanged. Speaking leaves them live, and no further behind.
+- `you behind`, the BEHIND of `catch_up` and the ten seconds that cost a speaker their turn all go by the frames from a member's place on, less their own voice.
+- When the floor is offered, it isn't left free if someone in line is live and has heard every word of the others.
 - The leader's commands are refused from anyone else.
 
 ## What's only tested
 
-- Judging what's speech, how much of a pause is trimmed, that listeners do catch up and get their turns, and the estimate.
+- Judging what's speech, how much of a pause is trimmed, that listeners do catch up and get their turns, and the WAIT of `catch_up`.
+- That the voice's pace allows two seconds at once, that a listener who has caught up is then allowed the full second and a half, and how long a freeze a speaker can ride out.
 - That a marked silence is recorded with as many frames as the clock says it lasted.
 - Signing in, reading and writing the protocol's lines, and their pace. test/run.stet holds a gathering of a hundred members on the built relay.
 
-Refusing a voice when memory runs short is neither proved nor tested. NOTES.md has the open questions, and the smaller rules.
+Refusing a voice when memory runs short is neither proved nor tested. NOTES.md has the rules that must always hold, and the smaller ones.

@@ -47,6 +47,18 @@ pub type Gathering {
     every name: Text { @members.get(name) == (old @members).get(name) }
   }
 
+  // The leader and the speech level are the ones that the relay was started with.
+  claim every method {
+    @leader == old @leader and @speech_level == old @speech_level
+  }
+
+  // **Speech.** A voice is recorded as holding speech exactly if it reaches the speech level.
+  claim every number in 0..@recorded.size() {
+    if @recorded.frame(number).voice is some(voice) {
+      voice.holds_speech == sound.reaches_level(voice.samples.value, @speech_level)
+    }
+  }
+
   // **Marks.** A frame is marked exactly if it's recorded during a prayer.
   claim every method {
     every number in old @recorded.size()..@recorded.size() {
@@ -100,6 +112,8 @@ spec fn Gathering.leaves_others_alone(self, earlier: Gathering, name: Str) -> Bo
 }
 
 pub fn Gathering.new(leader: Str, speech_level: Level) -> Gathering {
+  claim result.leader == leader and result.speech_level == speech_level
+
   Gathering { leader, speech_level }
 }
 

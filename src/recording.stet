@@ -14,9 +14,18 @@ pub data Frame {
   is_marked: Bool,  // whether the leader had marked this moment for prayer
 }
 
-pub fn Frame.holds_speech(self) -> Bool { @voice is some(voice) and voice.holds_speech }
+// The gathering's claims rest on these two as much as its code does, so each has its own.
+pub fn Frame.holds_speech(self) -> Bool {
+  claim result == (@voice?.holds_speech else false)
 
-pub fn Frame.is_from(self, name: Str) -> Bool { @voice is some(voice) and voice.speaker == name }
+  @voice is some(voice) and voice.holds_speech
+}
+
+pub fn Frame.is_from(self, name: Str) -> Bool {
+  claim result == (@voice?.speaker == name)
+
+  @voice is some(voice) and voice.speaker == name
+}
 
 fn Frame.has_same_speaker(self, other: Frame) -> Bool { @voice?.speaker == other.voice?.speaker }
 

@@ -325,8 +325,10 @@ fn Gathering.record_silence(edit self, count: Size) {
 // been replaced.
 pub fn Gathering.deliver(edit self, session: Session, limit: Int) -> Update? {
   spec from = (old self).next_for(session.name)
+  spec was_live = (old self).counts_as_live(session.name)
 
   claim @leaves_others_alone(old self, session.name)
+  claim (result is none) == not (old self).is_current(session)
   claim if result is none { identical(self, old self) }
 
   // **Delivery.** The frames are the recording's own, in order, and include all that are owed.
@@ -344,6 +346,42 @@ pub fn Gathering.deliver(edit self, session: Session, limit: Int) -> Update? {
         latest.frames.any(sent => sent.number == number)
       }
     }
+  }
+
+  // Nobody is sent their own voice, or more than they can take.
+  claim if result is some(latest) {
+    latest.frames.size <= max(limit, 0)
+      and every sent in latest.frames { not sent.frame.is_from(session.name) }
+  }
+
+  // **Someone who's away is sent no frame,** and keeps their place.
+  claim if result is some(latest) and (old @members).at(session.name).is_away {
+    latest.frames.is_empty() and @members.at(session.name) == (old @members).at(session.name)
+  }
+
+  // **Nothing is held back** from anyone else, unless they've been sent all that they can take. If
+  // they're behind, the end of a pause that's still going on may wait.
+  claim if result is some(latest)
+      and not (old @members).at(session.name).is_away
+      and latest.frames.size < limit
+      and @members.at(session.name).place.unconfirmed.size < 50 {
+    every number in @next_for(session.name)..@recorded.size() {
+      not was_live and @recorded.frame(number).is_pause()
+    }
+  }
+
+  // **Nothing is trimmed for a live listener.**
+  claim if result is some(latest) and was_live {
+    every number in from..@next_for(session.name) {
+      @recorded.frame(number).is_from(session.name)
+        or latest.frames.any(sent => sent.number == number)
+    }
+  }
+
+  // A listener who's live is allowed a second and a half from now on, and any other has to catch
+  // up.
+  claim if result is not none and not (old @members).at(session.name).is_away {
+    @members.at(session.name).place.has_caught_up == was_live
   }
 
   // What a listener is told goes by how far behind they are.

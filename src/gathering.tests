@@ -385,6 +385,19 @@ test "a member who steps away gives up the floor, and comes back to the next wor
   expect call.words_heard("ann") == call.words_heard("bob") and call.view("ann").standing is :live
 }
 
+test "a member who's away is sent nothing, even at the present, and misses no pause" {
+  var call = Call.begin_with_lee_speaking()
+  call.run("ann", :away)
+  call.talk("lee", 10)
+  call.pass(50)
+  expect call.devices["ann"].buffer.is_empty() and call.devices["ann"].played.size == 1
+
+  // She's back within a second and a half, so she's still live.
+  call.run("ann", :back)
+  call.pass(60)
+  expect call.devices["ann"].played.map(each => Int(each.number)) == List.filled_by(61, at => at)
+}
+
 // ## Anything at all
 
 type Person = lee | ann | bob

@@ -18,6 +18,7 @@ pub type Place {
 }
   claim is_rising(@unconfirmed)
   claim every number in @unconfirmed { number < @next }
+  claim @unconfirmed.size <= 50
 
 pub spec fn is_rising(numbers: [Size]) -> Bool {
   every later in 0..numbers.size {
@@ -67,10 +68,17 @@ pub fn Place.advance(edit self, recorded: Recording, name: Str, limit: Int) -> L
     if is_owed(recorded.frame(number), name) { result.has(number) }
   }
 
-  // Nor is one held back, unless the listener has been sent all that they can take.
+  // Nor is one held back, unless the listener has been sent all that they can take. Only a pause
+  // that's still going on may wait, and only for a listener who is behind.
   claim if result.size < limit and @unconfirmed.size < max_unconfirmed {
-    every number in @next..recorded.size() { not is_owed(recorded.frame(number), name) }
+    every number in @next..recorded.size() {
+      recorded.frame(number).is_pause() and not (old self).is_live(recorded, name)
+    }
   }
+
+  claim result.size <= max(limit, 0)
+  claim every number in result { not recorded.frame(number).is_from(name) }
+  claim @has_caught_up == (old self).is_live(recorded, name)
 
   // **Nothing is trimmed for a live listener.**
   claim if (old self).is_live(recorded, name) {

@@ -26,12 +26,17 @@ pub data Session { name: Text, number: Int }
 
 type Member { place: Place = Place.at_start(), is_away: Bool = false, session_count: Int = 0 }
 
+// A time on the clock, and the number of the first frame that was recorded after it.
+data Cue { at: MonotonicTime, frame: Size }
+
 pub type Gathering {
   leader: Text,
   speech_level: Level,
   declared_phase: Phase = :waiting,
   timekeeper: Timekeeper = Timekeeper.new(MonotonicTime.distant_future()),  // set going by `begin`
   is_praying: Bool = false,
+  // each `pray` of the present prayer, and each frame of a voice during it
+  prayer_cues: ProofOnly<List<Cue>> = proof_only([]),
   recorded: Recording = Recording.new(),
   members: Table<Text, Member> = Table(),
   turns: Floor = Floor.new(),
@@ -66,6 +71,15 @@ pub type Gathering {
     }
   }
 
+  // Only a command begins or ends a prayer, which lies within the gathering.
+  claim every method except [run, speak, follow, end_prayer] {
+    @is_praying == old @is_praying and @prayer_cues == old @prayer_cues
+  }
+  claim if @is_praying { @declared_phase is :open } else { @prayer_cues.is_empty() }
+
+  // Whatever time has been accounted for since a cue has been recorded, and marked.
+  claim every cue in @prayer_cues { @is_marked_from(cue, until: @timekeeper.recorded_until) }
+
   // **Turns.** Whoever has the floor has heard every word that anyone else has said.
   claim if @turns.speaker is some(name) {
     @members.get(name) is some(member) and has_heard_the_others(member.place, @recorded, name)
@@ -79,6 +93,14 @@ pub type Gathering {
       }
     }
   }
+
+// Whether all the frames since a cue are marked, and take at least as long to play as the clock
+// took to reach `until`. Only the gathering's four hours can cut that short.
+spec fn Gathering.is_marked_from(self, cue: Cue, until: MonotonicTime) -> Bool {
+  cue.frame <= @recorded.size()
+    and (20ms * (@recorded.size() - cue.frame) >= until - cue.at or 20ms * @recorded.size() >= 4h)
+    and every number in cue.frame..@recorded.size() { @recorded.frame(number).is_marked }
+}
 
 spec fn Gathering.is_hearing_the_present(self, name: Str) -> Bool {
   @members.get(name) is some(member)
@@ -198,6 +220,19 @@ pub fn Gathering.run(edit self, session: Session, command: Command, now: Monoton
     else => old @is_praying
   }
 
+  // **A marked silence is never shortened.** When a prayer ends, its frames cover all the time
+  // since `pray`. They also cover the time since each voice in it, so a burst can't stand in for
+  // silence.
+  claim if succeeds and command is :lead(:amen | :end) {
+    every cue in old @prayer_cues { @is_marked_from(cue, until: now) }
+  }
+
+  claim if succeeds and @is_praying and command is :lead(:pray) | :voice(_) {
+    @has_added_cue(old self, now)
+  } else if @is_praying {
+    @prayer_cues == old @prayer_cues
+  }
+
   if not @is_current(session) { fail :replaced }
   name = session.name
   match command {
@@ -235,8 +270,19 @@ spec fn Gathering.has_just_recorded(self, earlier: Gathering, name: Str, samples
     and voice.samples.value == samples
 }
 
+spec fn Gathering.has_added_cue(self, earlier: Gathering, now: MonotonicTime) -> Bool {
+  @prayer_cues == earlier.prayer_cues + [Cue { at: now, frame: @recorded.size() }]
+}
+
 fn Gathering.speak(edit self, name: Str, samples: Samples, now: MonotonicTime) fails Refusal {
   claim if succeeds { @has_just_recorded(old self, name, samples) }
+  claim if @members.has(name) { @time_behind(name) == (old self).time_behind(name) }
+  claim @is_praying == old @is_praying
+  claim if succeeds and @is_praying {
+    @has_added_cue(old self, now)
+  } else {
+    @prayer_cues == old @prayer_cues
+  }
 
   if @phase() is not :open { fail :not_open }
   if @standing(name) is not :live { fail :behind }
@@ -247,9 +293,22 @@ fn Gathering.speak(edit self, name: Str, samples: Samples, now: MonotonicTime) f
   holds_speech = sound.holds_speech(samples, @speech_level)
   voice = Voice { speaker: name, samples: Frozen.of(samples), holds_speech }
   @recorded.append(Frame { voice, is_marked: @is_praying })
+  if @is_praying {
+    @prayer_cues = proof_only(@prayer_cues + [Cue { at: now, frame: @recorded.size() }])
+  }
 }
 
 fn Gathering.follow(edit self, direction: Direction, now: MonotonicTime) fails Refusal {
+  claim if succeeds and direction is :amen | :end {
+    every cue in old @prayer_cues { @is_marked_from(cue, until: now) }
+  }
+
+  claim if succeeds and direction is :pray {
+    @has_added_cue(old self, now)
+  } else if @is_praying {
+    @prayer_cues == old @prayer_cues
+  }
+
   if direction is not :begin and @phase() is not :open { fail :not_open }
   match direction {
     :begin => {
@@ -260,6 +319,7 @@ fn Gathering.follow(edit self, direction: Direction, now: MonotonicTime) fails R
     :pray => {
       @timekeeper.forget_lead(now)
       @is_praying = true
+      @prayer_cues = proof_only(@prayer_cues + [Cue { at: now, frame: @recorded.size() }])
     }
     :amen => @end_prayer(now)
     :next => @turns.end_turn()
@@ -271,14 +331,23 @@ fn Gathering.follow(edit self, direction: Direction, now: MonotonicTime) fails R
 }
 
 fn Gathering.end_prayer(edit self, now: MonotonicTime) {
-  if @is_praying { @record_silence(@timekeeper.take_all_silence(now)) }
+  claim every cue in old @prayer_cues { @is_marked_from(cue, until: now) }
+
+  if @is_praying {
+    record_silence(edit @recorded, @timekeeper.take_all_silence(now), is_marked: true)
+  }
+
   @is_praying = false
+  @prayer_cues = proof_only([])
 }
 
 // ## The passing of time
 
 pub fn Gathering.tick(edit self, now: MonotonicTime) {
-  if @phase() is :open { @record_silence(@timekeeper.take_silence(now)) }
+  if @phase() is :open {
+    record_silence(edit @recorded, @timekeeper.take_silence(now), is_marked: @is_praying)
+  }
+
   match @phase() {
     :waiting => {}
     :open => @pass_floor()
@@ -313,9 +382,15 @@ fn Member.is_ready_to_speak(self, recorded: Recording, name: Str) -> Bool {
     and not recorded.has_words_of_others(@place.position(), name)
 }
 
-fn Gathering.record_silence(edit self, count: Size) {
-  for _ in 0..min(count, max_frames - @recorded.size()) {
-    @recorded.append(Frame { voice: none, is_marked: @is_praying })
+fn record_silence(edit recorded: Recording, count: Size, is_marked: Bool) {
+  claim recorded.continues(old recorded)
+  claim recorded.size() == max(old recorded.size(), min(old recorded.size() + count, max_frames))
+  claim every number in old recorded.size()..recorded.size() {
+    recorded.frame(number).voice is none and recorded.frame(number).is_marked == is_marked
+  }
+
+  for _ in 0..min(count, max_frames - recorded.size()) {
+    recorded.append(Frame { voice: none, is_marked })
   }
 }
 

@@ -11,7 +11,7 @@ const grace_period = 200ms
 const voice_pace = BucketLimit { n: 1, per: frame_duration, burst: 100 }
 
 pub type Timekeeper {
-  recorded_until: MonotonicTime,
+  pub readonly recorded_until: MonotonicTime,
   allowance: Bucket,
   expects_voice: Bool = false,
 }
@@ -43,6 +43,9 @@ pub fn Timekeeper.take_silence(edit self, now: MonotonicTime) -> Size {
 // Like `take_silence`, for the end of a marked silence, which mustn't come up short. It doesn't
 // wait for a late voice, and it rounds up.
 pub fn Timekeeper.take_all_silence(edit self, now: MonotonicTime) -> Size {
+  // A gap of some 36,000 years has no room to be rounded up, and no gathering outlasts a day.
+  claim 20ms * result >= min(now - old @recorded_until, 24h)
+
   gap = now - @recorded_until
   if gap <= 0s { return 0 }
 

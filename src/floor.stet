@@ -4,6 +4,10 @@ pub type Floor {
   pub readonly speaker: Text? = none,
   pub readonly hands: List<Text> = [],  // first in line first
 }
+  // Nobody is in line twice, or during their own turn.
+  claim every later in 0..@hands.size {
+    @speaker != @hands[later] and every earlier in 0..later { @hands[earlier] != @hands[later] }
+  }
 
 pub fn Floor.new() -> Floor { Floor {} }
 

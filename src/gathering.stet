@@ -85,6 +85,8 @@ pub type Gathering {
     @members.get(name) is some(member) and has_heard_the_others(member.place, @recorded, name)
   }
 
+  claim every name in @turns.hands { @members.has(name) }
+
   // **No voice from the past.**
   claim every method {
     every number in old @recorded.size()..@recorded.size() {
@@ -344,6 +346,18 @@ fn Gathering.end_prayer(edit self, now: MonotonicTime) {
 // ## The passing of time
 
 pub fn Gathering.tick(edit self, now: MonotonicTime) {
+  // The floor is passed on at every tick of an open gathering, and at no other.
+  claim match @phase() {
+    :waiting => @turns == old @turns
+    :open => @has_passed_floor(old @turns)
+    :ended => @turns.speaker is none and @turns.hands.is_empty()
+  }
+
+  // Silence is recorded as it passes: within 200 ms, and never ahead of the clock.
+  claim if @phase() is :open { now - @timekeeper.recorded_until < 200ms }
+  claim 20ms * (@recorded.size() - old @recorded.size())
+    <= max(now - old @timekeeper.recorded_until, 0s)
+
   if @phase() is :open {
     record_silence(edit @recorded, @timekeeper.take_silence(now), is_marked: @is_praying)
   }
@@ -355,7 +369,30 @@ pub fn Gathering.tick(edit self, now: MonotonicTime) {
   }
 }
 
+// A speaker keeps their turn until they're over ten seconds behind. A free floor goes to the first
+// in line who's ready, and the rest keep their places.
+spec fn Gathering.has_passed_floor(self, earlier: Floor) -> Bool {
+  if earlier.speaker is some(name) and @time_behind(name) <= 10s { return @turns == earlier }
+
+  line = earlier.hands
+  speaker = @turns.speaker
+    else return @turns.hands == line and every name in line { not @is_ready(name) }
+
+  any first in 0..line.size {
+    speaker == line[first]
+      and @turns.hands == line.without(first)
+      and @is_ready(line[first])
+      and every ahead in 0..first { not @is_ready(line[ahead]) }
+  }
+}
+
+spec fn Gathering.is_ready(self, name: Str) -> Bool {
+  @counts_as_live(name) and has_heard_the_others(@members.at(name).place, @recorded, name)
+}
+
 fn Gathering.pass_floor(edit self) {
+  claim @has_passed_floor(old @turns)
+
   // A speaker keeps their turn until they're over ten seconds behind.
   claim if old @turns.speaker is some(name) {
     (@turns.speaker == name) == (@time_behind(name) <= 10s)

@@ -11,7 +11,23 @@ pub type Floor {
 
 pub fn Floor.new() -> Floor { Floor {} }
 
+// Whether all that has changed is that this member has joined the line, if they needed to.
+pub spec fn Floor.has_lined_up(self, earlier: Floor, name: Str, goes_first: Bool) -> Bool {
+  if earlier.speaker == name or earlier.hands.has(name) { return self == earlier }
+
+  at = if goes_first { 0 } else { earlier.hands.size }
+  @speaker == earlier.speaker and @hands.get(at) == name and @hands.without(at) == earlier.hands
+}
+
+// Whether all that has changed is that this member has neither the floor nor a place in line.
+pub spec fn Floor.has_let_go(self, earlier: Floor, name: Str) -> Bool {
+  @hands == earlier.hands.filter(hand => hand != name)
+    and if earlier.speaker == name { @speaker is none } else { @speaker == earlier.speaker }
+}
+
 pub fn Floor.raise_hand(edit self, name: Str, goes_first: Bool) {
+  claim @has_lined_up(old self, name, goes_first)
+
   if @speaker == name or @hands.has(name) { return }
   @hands.insert(if goes_first { 0 } else { @hands.size }, name)
 }
@@ -20,6 +36,8 @@ pub fn Floor.end_turn(edit self) { @speaker = none }
 
 // Gives up a member's turn, or their place in line.
 pub fn Floor.withdraw(edit self, name: Str) {
+  claim @has_let_go(old self, name)
+
   if @speaker == name { @end_turn() }
   @hands.retain(hand => hand != name)
 }

@@ -87,6 +87,9 @@ pub type Gathering {
 
   claim every name in @turns.hands { @members.has(name) }
 
+  // Only a command begins or ends the gathering, apart from its four hours running out.
+  claim every method except [run, follow] { @declared_phase == old @declared_phase }
+
   // **No voice from the past.**
   claim every method {
     every number in old @recorded.size()..@recorded.size() {
@@ -162,6 +165,16 @@ pub fn Gathering.join(edit self, name: Str, last_heard: Size? = none) -> Session
   claim @leaves_others_alone(old self, name)
   claim if succeeds and not (old @members).has(name) { @next_for(name) == 0 }
 
+  // A member is let in unless they say that they've heard a frame that they hadn't reached.
+  claim fails == (last_heard is some(number) and number >= (old self).next_for(name))
+  claim if succeeds {
+    result.name == name
+      and result.number == ((old @members).get(name)?.session_count else 0) + 1
+      and @is_current(result)
+      and not @members.at(name).is_away
+      and @turns.has_let_go(old @turns, name)
+  }
+
   // Nothing that they've heard is repeated, and nothing that they haven't is passed over.
   claim if succeeds and (old @members).get(name) is some(earlier) {
     @members.at(name).place.unconfirmed.is_empty()
@@ -180,10 +193,18 @@ pub fn Gathering.join(edit self, name: Str, last_heard: Size? = none) -> Session
 }
 
 pub fn Gathering.leave(edit self, session: Session) {
+  claim if @is_current(session) {
+    @turns.has_let_go(old @turns, session.name)
+  } else {
+    @turns == old @turns
+  }
+
   if @is_current(session) { @turns.withdraw(session.name) }
 }
 
 fn Gathering.is_current(self, session: Session) -> Bool {
+  claim result == (@members.get(session.name)?.session_count == session.number)
+
   @members.at(session.name).session_count == session.number
 }
 
@@ -194,6 +215,45 @@ pub fn Gathering.run(edit self, session: Session, command: Command, now: Monoton
   claim if command is :lead(_) and session.name != old @leader {
     fails and identical(self, old self)
   }
+
+  // A replaced connection can do nothing, and any other is refused only for these reasons.
+  claim if not (old self).is_current(session) { fails and identical(self, old self) }
+  claim if (old self).is_current(session) {
+    match command {
+      :heard(number) => succeeds == (number < @next_for(session.name))
+      :voice(_) => true  // See below.
+      :away | :back | :done => succeeds
+      :hand => fails == (@phase() is :ended)
+      :lead(:begin) => succeeds == (session.name == @leader and (old self).phase() is :waiting)
+      :lead(_) => succeeds == (session.name == @leader and (old self).phase() is :open)
+    }
+  }
+
+  claim @declared_phase == match command {
+    :lead(:begin) if succeeds => :open
+    :lead(:end) if succeeds => :ended
+    else => old @declared_phase
+  }
+
+  // Only the leader's `next` touches anyone else's turn, and only the leader goes ahead of them.
+  claim match command {
+    :hand if succeeds =>
+      @turns.has_lined_up(old @turns, session.name, goes_first: session.name == @leader)
+    :away | :done if succeeds => @turns.has_let_go(old @turns, session.name)
+    :lead(:next) if succeeds => @turns.speaker is none and @turns.hands == old @turns.hands
+    else => @turns == old @turns
+  }
+
+  // A member is away from `away` until `back`. No command makes them caught up, or replaces them.
+  claim @members.at(session.name).is_away == match command {
+    :away if succeeds => true
+    :back if succeeds => false
+    else => (old @members).at(session.name).is_away
+  }
+
+  claim @members.at(session.name).place.has_caught_up
+      == (old @members).at(session.name).place.has_caught_up
+    and @members.at(session.name).session_count == (old @members).at(session.name).session_count
 
   // A frame counts as heard only when its own listener says so.
   claim @leaves_others_alone(old self, session.name)
@@ -441,6 +501,9 @@ pub fn Gathering.deliver(edit self, session: Session, limit: Int) -> Update? {
 
   claim @leaves_others_alone(old self, session.name)
   claim (result is none) == not (old self).is_current(session)
+  claim @turns == old @turns
+    and @members.at(session.name).is_away == (old @members).at(session.name).is_away
+    and @members.at(session.name).session_count == (old @members).at(session.name).session_count
   claim if result is none { identical(self, old self) }
 
   // **Delivery.** The frames are the recording's own, in order, and include all that are owed.

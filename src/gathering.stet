@@ -21,8 +21,8 @@ pub type Command = heard(Size) | voice(Samples) | away | back | hand | done | le
 // What only the leader may do.
 pub type Direction = begin | pray | amen | next | end
 
-// One connection of a member's. Their newest session replaces any earlier one.
-pub data Session { name: Text, number: Int }
+// One connection of a member's, which only `join` makes. Their newest replaces any earlier one.
+pub type Session { name: Text, number: Int }
 
 type Member { place: Place = Place.at_start(), is_away: Bool = false, session_count: Int = 0 }
 

@@ -12,6 +12,9 @@ import ./protocol
 import ./sound
 import ./talk { Shared }
 
+// There's no way in that skips the token.
+claim never uses gathering.Gathering.join except [talk.handle_connection]
+
 data Options is cli.Cli {
   listen: net.Address,  // where members connect
   leader: Text,         // which of the names in TOKENS leads the gathering

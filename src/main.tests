@@ -31,6 +31,17 @@ test "only a member's token gets in" {
   })
 }
 
+test "a command before joining does nothing, and a part of a token doesn't get in" {
+  with_relay(() => {
+    _ = join("ann")
+    (line, goodbye) =
+      each(("begin\n", "bye bad_line\n"), ("join secret-token-of-le\nbegin\n", "bye bad_token\n"))
+    reply = write_bytes("stranger", line, 1s)
+    expect reply.bytes() == goodbye and reply.is_closed()
+    expect receive("ann") == ""
+  })
+}
+
 test "a bad line closes the connection, before joining or after" {
   with_relay(() => {
     if each(false, true) { _ = join("ann") }

@@ -63,6 +63,13 @@ fn leave(session: Session) {
 }
 
 pub fn handle_connection(edit connection: listener.Connection, tokens: config.Tokens) {
+  // **Only members get in,** each under the name that their token belongs to.
+  claim before Gathering.join(_, joining, _) {
+    last auth_throttle.verify_token_text(_, _, listed) returned :valid(owner)
+      and owner == joining
+      and identical(listed, tokens)
+  }
+
   connection.mark_idle()
   request = protocol.parse_join(connection.read_line(max_line_size))
     else return connection.send("bye bad_line\n")

@@ -71,11 +71,11 @@ pub type Gathering {
     }
   }
 
-  // Only a command begins or ends a prayer, which lies within the gathering.
+  // Only a command begins or ends a prayer, and none comes before the gathering.
   claim every method except [run, speak, follow, end_prayer] {
     @is_praying == old @is_praying and @prayer_cues == old @prayer_cues
   }
-  claim if @is_praying { @declared_phase is :open } else { @prayer_cues.is_empty() }
+  claim if @is_praying { @declared_phase is not :waiting } else { @prayer_cues.is_empty() }
 
   // Whatever time has been accounted for since a cue has been recorded, and marked.
   claim every cue in @prayer_cues { @is_marked_from(cue, until: @timekeeper.recorded_until) }
@@ -87,8 +87,8 @@ pub type Gathering {
 
   claim every name in @turns.hands { @members.has(name) }
 
-  // Only a command begins or ends the gathering, apart from its four hours running out.
-  claim every method except [run, follow] { @declared_phase == old @declared_phase }
+  // Only a command begins or ends the gathering, unless its four hours or its memory run out.
+  claim every method except [run, follow, cut_short] { @declared_phase == old @declared_phase }
 
   // **No voice from the past.**
   claim every method {
@@ -489,6 +489,24 @@ fn record_silence(edit recorded: Recording, count: Size, is_marked: Bool) {
   for _ in 0..min(count, max_frames - recorded.size()) {
     recorded.append(Frame { voice: none, is_marked })
   }
+}
+
+// ## Running out of memory
+
+pub fn Gathering.imminent_growth(self) -> Int { @recorded.imminent_growth() }
+
+// Ends an open gathering at its last frame, as four hours do, and returns whether it was open.
+// Unlike `end` it records nothing, so it needs no memory.
+pub fn Gathering.cut_short(edit self) -> Bool {
+  claim result == ((old self).phase() is :open)
+  claim identical(self, Gathering {
+    ..old self,
+    declared_phase: if result { :ended } else { old @declared_phase },
+  })
+
+  if @phase() is not :open { return false }
+  @declared_phase = :ended
+  true
 }
 
 // ## Listening

@@ -1,5 +1,6 @@
 // These tests run the real main on a simulated network and clock.
 import codec
+import runtime
 import tasks
 import server/scenarios { checkpoint, close, send_sigterm, wait, write_bytes }
 import ./helpers { tone }
@@ -249,5 +250,40 @@ test "a higher speech level makes a noisy room's hum a pause" {
     begin()
     _ = send("lee", voice_line(499))
     expect join("ann").contains(" pause lee ")
+  })
+}
+
+// ## When memory runs short
+
+test "a voice is refused when memory is short, and none of it is recorded" {
+  with_relay(() => {
+    begin()
+    _ = join("ann")
+    _ = send("lee", voice_line(1000))
+    runtime.simulate_memory_shortage(true)
+    expect send("lee", voice_line(2000).repeat(3)).count("refused full\n") == 3
+
+    lines = receive("ann")
+    expect lines.count(" speech lee ") == 1 and lines.contains(codec.base64(tone(1000)))
+  })
+}
+
+test "with no room even for silence the gathering ends, and can still be heard" {
+  with_relay(() => {
+    begin()
+    _ = join("ann")
+    _ = send("ann", "away\n")
+    _ = send("lee", voice_line(1000).repeat(5) + each("", "pray\n"))
+    since = checkpoint()
+    runtime.simulate_memory_shortage(true)
+    lines = receive("lee")
+    expect lines.contains("gathering ended\n") and lines.contains("floor free\n")
+    expect send("lee", "amen\n") == "refused not_open\n"
+    expect since.log_lines().size == 1 and since.was_logged("out of memory")
+
+    replay = send("tablet", "join secret-token-of-ann\n")
+    expect replay.contains("prayer off\n") and replay.count(" speech lee ") == 5
+    last = frame_numbers(replay).last() else panic("no frame was sent")
+    expect send("tablet", "heard {last}\n") == "you finished\n"
   })
 }

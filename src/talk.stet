@@ -1,6 +1,7 @@
 // Handles each connection, and keeps time for all of them.
 import net
 import rate_limit { Bucket, BucketLimit }
+import serving
 import shared_state { SharedState }
 import tasks
 import server/auth_throttle
@@ -21,6 +22,12 @@ const ticked = tasks.Notify.new()
 // the present sooner.
 const listening_pace = BucketLimit { n: 1, per: frame_duration, burst: place.max_unconfirmed }
 
+// A voice is refused at 70% of the memory limit, but silence goes on being recorded. At 75% the
+// shared state can't grow, so no tick would work and no newcomer could join. The gathering ends in
+// between, while there's still room for everyone to hear it.
+const closing_memory_percent = 73
+const page_size = 4096
+
 pub shared port Shared = SharedState<Gathering>
 
 shared port Ticks = TickCount { advance, current }
@@ -38,14 +45,21 @@ fn TickCount.current(self) -> u32 { @count }
 // Ticks once for each frame, until the relay stops.
 pub fn keep_time() {
   while tasks.sleep(frame_duration) is :woke {
-    tasks.isolated(
-      () => shared_state.change(Shared, (state, _) => state.tick(Clock.monotonic()))
-    ) catch why {
-      Log.line("a tick failed: {why}")
-    }
-
+    tasks.isolated(() => tick()) catch why { Log.line("a tick failed: {why}") }
     Ticks.advance()
   }
+}
+
+fn tick() {
+  growth = shared_state.read(Shared, state => state.imminent_growth())
+  if serving.lasts_past(closing_memory_percent, pages: growth / page_size) {
+    was_open = shared_state.change(Shared, (state, _) => state.cut_short())
+    if was_open {
+      Log.line("the gathering has ended, because the relay is out of memory")
+    }
+  }
+
+  shared_state.change(Shared, (state, _) => state.tick(Clock.monotonic()))
 }
 
 pub const options: listener.Options = listener.Options {

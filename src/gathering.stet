@@ -553,13 +553,13 @@ pub fn Gathering.deliver(edit self, session: Session, limit: Int) -> Update? {
   }
 
   // **Nothing is held back** from anyone else, unless they've been sent all that they can take. If
-  // they're behind, the end of a pause that's still going on may wait.
+  // they're behind, the newest 100 ms of a pause that's still going on may wait.
   claim if result is some(latest)
       and not (old @members).at(session.name).is_away
       and latest.frames.size < limit
       and @members.at(session.name).place.unconfirmed.size < 50 {
     every number in @next_for(session.name)..@recorded.size() {
-      not was_live and @recorded.frame(number).is_pause()
+      not was_live and @recorded.frame(number).is_pause() and number >= @recorded.size() - 5
     }
   }
 
@@ -568,6 +568,14 @@ pub fn Gathering.deliver(edit self, session: Session, limit: Int) -> Update? {
     every number in from..@next_for(session.name) {
       @recorded.frame(number).is_from(session.name)
         or latest.frames.any(sent => sent.number == number)
+    }
+  }
+
+  // **Catching up.** Any other listener skips just the middle of each long pause.
+  claim if result is some(latest) and not was_live {
+    every number in from..@next_for(session.name) {
+      latest.frames.any(sent => sent.number == number)
+        == not (@recorded.frame(number).is_from(session.name) or @recorded.is_deep_in_pause(number))
     }
   }
 

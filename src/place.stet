@@ -85,6 +85,18 @@ pub fn Place.advance(edit self, recorded: Recording, name: Str, limit: Int) -> L
     every number in old @next..@next { result.has(number) or recorded.frame(number).is_from(name) }
   }
 
+  // For any other, just the middle of each long pause is, and at most the newest 100 ms wait.
+  claim if not (old self).is_live(recorded, name) {
+    every number in old @next..@next {
+      result.has(number)
+        == not (recorded.frame(number).is_from(name) or recorded.is_deep_in_pause(number))
+    }
+  }
+
+  claim if result.size < limit and @unconfirmed.size < max_unconfirmed {
+    @next >= recorded.size() - 5
+  }
+
   is_live = @is_live(recorded, name)
   room = min(limit, max_unconfirmed - @unconfirmed.size)
   var numbers = List<Size>(), next = @next

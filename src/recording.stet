@@ -64,6 +64,10 @@ pub type Recording {
       }
     }
   }
+  claim every number in 0..@entries.size() {
+    before = number - @entries.at(number).pause_length
+    before == -1 or (before >= 0 and not @entries.at(before).frame.is_pause())
+  }
   claim every number in @speech_end..@entries.size() {
     not @entries.at(number).frame.holds_speech()
   }
@@ -170,10 +174,17 @@ pub fn Recording.has_words_of_others(self, start: Size, name: Str) -> Bool {
 // undecided, since they'll be kept if a word follows at once.
 pub type Fate = kept | trimmed | undecided
 
+// Whether a frame is in a pause, with at least 200 ms of it before and 100 ms after.
+pub spec fn Recording.is_deep_in_pause(self, number: Int) -> Bool {
+  10 <= number < @size() - 5 and every near in number - 10..number + 6 { @frame(near).is_pause() }
+}
+
 pub fn Recording.fate(self, number: Size) -> Fate {
   require number < @size()
 
   claim result is :kept or @frame(number).is_pause()
+  claim (result is :trimmed) == @is_deep_in_pause(number)
+  claim if result is :undecided { number >= @size() - 5 }
 
   // An undecided frame never holds up a word or a prayer.
   claim if result is :undecided {

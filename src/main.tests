@@ -51,6 +51,13 @@ test "a bad line closes the connection, before joining or after" {
   })
 }
 
+test "the relay won't start with a leader who isn't a member" {
+  scenarios.run(main, autostart: false, settings: [tokens], () => {
+    started = scenarios.run_command("--listen 127.0.0.1:8090 --leader eve")
+    expect started.exit_code == 2 and started.stderr.contains("--leader has to be a name in TOKENS")
+  })
+}
+
 test "a member's new connection replaces the old one" {
   with_relay(() => {
     _ = join("ann")
@@ -250,6 +257,101 @@ test "a higher speech level makes a noisy room's hum a pause" {
     begin()
     _ = send("lee", voice_line(499))
     expect join("ann").contains(" pause lee ")
+  })
+}
+
+// ## Whole conversations, as the clients see them
+
+data HeardFrame { number: Int, kind: Text, samples: Text? }
+
+// A client that keeps to README.md.
+type Client { name: Text, unplayed: List<HeardFrame> = [], played: List<HeardFrame> = [] }
+
+fn Client.exchange(edit self, text: Str) {
+  for line in send(@name, text).lines() {
+    expect not line.starts_with("refused") and not line.starts_with("bye")
+    words = line.words().list()
+    ["frame", digits, kind, ..] = words else continue
+    number = digits.to_int() else panic("a frame has a number")
+    @unplayed.push(HeardFrame { number, kind, samples: words.get(4) })
+  }
+}
+
+fn Client.play(edit self, frames: Int) {
+  for _ in 0..min(frames, @unplayed.size) { @played.push(@unplayed.remove(0)) }
+}
+
+// Plays all that has arrived, confirms it, and sends `text`.
+fn Client.keep_up(edit self, text: Str = "") {
+  @play(@unplayed.size)
+  @exchange((@played.last().map(last => "heard {last.number}\n") else "") + text)
+}
+
+fn Client.connect(edit self) {
+  @unplayed.clear()
+  resume = @played.last().map(last => " {last.number}") else ""
+  @exchange("join secret-token-of-{@name}{resume}\n")
+}
+
+fn Client.of_kind(self, kind: Str) -> List<HeardFrame> {
+  @played.filter(frame => frame.kind == kind)
+}
+
+type Few = Int where 0 <= it <= 8
+
+// Lee speaks and marks silences, while Ann comes and goes. `drop` plays some frames, and then loses
+// the connection before confirming them.
+type Event = speak(Few) | pray | amen | listen | away | back | drop(Few)
+type Events = List<Event> where it.size <= 24
+
+test "a listener who comes and goes hears every word once, and each prayer for as long as it took" (
+  events: Events,
+) {
+  set_time_limit(120s)
+  with_relay(() => {
+    var lee = Client { name: "lee" }, ann = Client { name: "ann" }
+    var spoken = List<Text?>(), prayed_ms = 0, words_in_prayer = 0, is_praying = false
+    lee.connect()
+    lee.exchange("begin\nhand\n")
+    for _ in 0..4 { lee.keep_up() }
+    ann.connect()
+
+    for event in events {
+      since = checkpoint()
+      var said = ""
+      match event {
+        :speak(frames) => for _ in 0..frames {
+          said.add(voice_line(1000 + spoken.size))
+          spoken.push(codec.base64(tone(1000 + spoken.size)))
+          if is_praying { words_in_prayer += 1 }
+        }
+        :pray | :amen => {
+          is_praying = event is :pray
+          said = if is_praying { "pray\n" } else { "amen\n" }
+        }
+        :listen => ann.keep_up()
+        :away => ann.exchange("away\n")
+        :back => ann.exchange("back\n")
+        :drop(frames) => {
+          ann.play(frames)
+          close("ann")
+          ann.connect()
+        }
+      }
+
+      lee.keep_up(said)
+      if is_praying { prayed_ms += checkpoint().at - since.at }
+    }
+
+    lee.keep_up("end\n")
+    ann.exchange("back\n")
+    while not lee.unplayed.is_empty() { lee.keep_up() }
+    while not ann.unplayed.is_empty() { ann.keep_up() }
+
+    expect every at in 1..ann.played.size { ann.played[at - 1].number < ann.played[at].number }
+    expect ann.of_kind("speech").map(frame => frame.samples) == spoken
+    expect ann.of_kind("prayer") == lee.of_kind("prayer")
+    expect 20 * (ann.of_kind("prayer").size + words_in_prayer) >= prayed_ms
   })
 }
 

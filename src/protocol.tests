@@ -6,6 +6,21 @@ test "a frame number is digits alone, and has to be in range" {
   expect parse_command("heard {number}") is none
 }
 
+test "each word is read as its own command" {
+  (line, command) = each(
+    ("away", Command.away),
+    ("back", :back),
+    ("hand", :hand),
+    ("done", :done),
+    ("begin", :lead(:begin)),
+    ("pray", :lead(:pray)),
+    ("amen", :lead(:amen)),
+    ("next", :lead(:next)),
+    ("end", :lead(:end)),
+  )
+  expect parse_command(line) == command
+}
+
 test "a voice has exactly one frame of samples" {
   expect parse_command("voice {codec.base64(tone(7))}") == :voice(tone(7))
   expect parse_command("voice {codec.base64(List.filled(each(0, 639, 641), u8(0)))}") is none

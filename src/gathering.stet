@@ -493,7 +493,7 @@ fn record_silence(edit recorded: Recording, count: Size, is_marked: Bool) {
 
 // ## Running out of memory
 
-pub fn Gathering.imminent_growth(self) -> Int { @recorded.imminent_growth() }
+pub fn Gathering.next_growth(self) -> Int { @recorded.next_growth() }
 
 // Ends an open gathering at its last frame, as four hours do, and returns whether it was open.
 // Unlike `end` it records nothing, so it needs no memory.

@@ -7,11 +7,9 @@ import ./sound { Samples }
 const kept_at_start = 10
 const kept_at_end = 5
 
-// The table of entries doubles its room whenever its size passes a power of two, which has been
-// measured at about 100 bytes for each entry. That counts as imminent when it's this many frames
-// off, which is more than a burst of voice can add between two ticks.
-const growth_per_entry = 128
-const growth_notice = 200
+// Near the memory limit, the table of entries grows by about an eighth at a time. The largest step
+// that was measured took 18 bytes for each entry.
+const growth_per_entry = 20
 
 pub data Voice { speaker: Text, samples: Frozen<Samples>, holds_speech: Bool }
 
@@ -96,12 +94,8 @@ pub fn Recording.size(self) -> Size { @entries.size() }
 
 pub fn Recording.frame(self, number: Int) -> read Frame { @entries.at(number).frame }
 
-// How many bytes the recording is about to take at one stroke, if any.
-pub fn Recording.imminent_growth(self) -> Int {
-  var room = 1
-  while room < @size() { room *= 2 }
-  if room - @size() <= growth_notice { room * growth_per_entry } else { 0 }
-}
+// How many bytes one more frame may take, if its table has to grow.
+pub fn Recording.next_growth(self) -> Int { growth_per_entry * @size() }
 
 pub spec fn Recording.continues(self, earlier: Recording) -> Bool {
   @size() >= earlier.size()

@@ -43,8 +43,3 @@ test "the count of trimmed frames agrees with their fates" (pauses: List<PauseLe
     expect recorded.trimmed_from(start) == shown[start..].count("x")
   }
 }
-
-test "the recording warns of its growth just before it doubles" {
-  (size, growth) = each((823, 0), (824, 131_072), (1024, 131_072), (1025, 0))
-  expect recording_of(".".repeat(size)).imminent_growth() == growth
-}

@@ -25,7 +25,7 @@ const listening_pace = BucketLimit { n: 1, per: frame_duration, burst: place.max
 // A voice is refused at 70% of the memory limit, but silence goes on being recorded. At 75% the
 // shared state can't grow, so no tick would work and no newcomer could join. The gathering ends in
 // between, while there's still room for everyone to hear it.
-const closing_memory_percent = 73
+const closing_memory_percent = 74
 const page_size = 4096
 
 pub shared port Shared = SharedState<Gathering>
@@ -51,7 +51,7 @@ pub fn keep_time() {
 }
 
 fn tick() {
-  growth = shared_state.read(Shared, state => state.imminent_growth())
+  growth = shared_state.read(Shared, state => state.next_growth())
   if serving.lasts_past(closing_memory_percent, pages: growth / page_size) {
     was_open = shared_state.change(Shared, (state, _) => state.cut_short())
     if was_open {

@@ -1,11 +1,10 @@
 // Holds a short gathering on the built relay, over real sockets and in real time. The leader
 // speaks, pauses, marks a silence and speaks again, while a hundred members join one after another.
 import codec
-import exec
 import net
-import settings
 import tasks
 import server/listener { Connection }
+import ./relay { parse_frame, read_line, with_connection, with_relay }
 
 const member_count = 100
 const frames_per_sentence = 100
@@ -13,27 +12,6 @@ const prayer_frames = 50
 
 // The numbers of the frames that a member played.
 data Heard { speech: List<Int> = [], prayer: List<Int> = [], pause: List<Int> = [] }
-
-fn token_of(name: Str) -> Text { "a-test-token-for-{name}" }
-
-fn with_connection<R: Owned, E>(
-  port: net.Port,
-  name: Str,
-  converse: fn(edit Connection) -> R fails E,
-) -> R {
-  socket = net.connect("127.0.0.1", port)
-  var connection = listener.wrap_outgoing(socket.id(), 30s)
-  connection.send("join {token_of(name)}\n")
-  converse(edit connection)
-}
-
-fn read_line(edit connection: Connection) -> Text { connection.read_line(2000).utf8_lossy() }
-
-// Returns a frame's number and kind.
-fn parse_frame(line: Str) -> (Int, Text)? {
-  ["frame", number, kind, ..] = line.words().list() else return none
-  (try number.to_int(), kind)
-}
 
 // Reads one of the leader's lines, and confirms it at once if it's a frame.
 fn read_and_confirm(edit connection: Connection) -> Text {
@@ -96,20 +74,11 @@ fn listen(edit connection: Connection) -> Heard {
 }
 
 fn main() {
-  program = Env.get("PROGRAM") else panic("PROGRAM isn't set")
-  port = settings.port("PORT") else panic("PORT isn't set")
   names = List.filled_by(member_count, index => "member{index}")
-  tokens = (names + ["leader"]).map(name => "{name}:{token_of(name)}").join(",")
-  command = exec.any_program(program, ["--listen", "127.0.0.1:{port}", "--leader", "leader"])
-  start = exec.Start {
-    output: :pipe,
-    error: :inherit,
-    env: [exec.Variable { name: "TOKENS", value: tokens }],
-  }
+  with_relay(names, memory_limit: "1G", port => hold_gathering(port, names))
+}
 
-  :started(relay) = exec.start(command, start) else panic("the relay didn't start")
-  if Exec.stream(relay, :output)?.next() is none { panic("the relay didn't start") }
-
+fn hold_gathering(port: net.Port, names: [Text]) {
   (_, members) = tasks.all(
     () => with_connection(port, "leader", connection => lead(edit connection)),
     () => tasks.map_index(member_count, index => {
@@ -126,5 +95,4 @@ fn main() {
   }
 
   if members[member_count - 1].pause.size >= earliest.pause.size { panic("no pause was trimmed") }
-  if exec.stop(relay, :term, 10s) is not :exited(0) { panic("the relay didn't stop cleanly") }
 }

@@ -154,6 +154,8 @@ pub fn share(take gathering: Gathering) -> SharedState<Gathering> {
 }
 
 fn Gathering.phase(self) -> Phase {
+  claim result == if 20ms * @recorded.size() < 4h { @declared_phase } else { :ended }
+
   if @recorded.size() >= max_frames { :ended } else { @declared_phase }
 }
 
@@ -172,6 +174,7 @@ pub fn Gathering.join(edit self, name: Str, last_heard: Size? = none) -> Session
       and result.number == ((old @members).get(name)?.session_count else 0) + 1
       and @is_current(result)
       and not @members.at(name).is_away
+      and not @members.at(name).place.has_caught_up
       and @turns.has_let_go(old @turns, name)
   }
 

@@ -42,7 +42,12 @@ pub fn Place.at_start() -> Place {
 }
 
 // The first frame that the listener may have yet to hear.
-pub fn Place.position(self) -> Size { @unconfirmed.first() else @next }
+pub fn Place.position(self) -> Size {
+  claim result == @next or @unconfirmed.has(result)
+  claim every number in @unconfirmed { result <= number }
+
+  @unconfirmed.first() else @next
+}
 
 // How many frames the listener is behind. Their own voice never counts, since they aren't sent it.
 pub fn Place.lag(self, recorded: Recording, name: Str) -> Int {

@@ -605,6 +605,12 @@ pub fn Gathering.deliver(edit self, session: Session, limit: Int) -> Update? {
 
   if not @is_current(session) { return none }
   edit member = @members.at_to_edit(session.name)
+
+  // This carries the claims of `advance` over to this function's.
+  prove if member.place.is_live(@recorded, session.name) returns is_live {
+    was_live == (is_live and not member.is_away)
+  }
+
   numbers: List<Size> = if member.is_away {
     []
   } else {

@@ -1,7 +1,7 @@
 # Notes
 
 ## Open questions
-None.
+- What should happen when the relay runs out of memory? SPEC.md doesn't say. For now it refuses voices, and then ends the gathering once even silence won't fit, so that all that was said can still be heard. The room that it leaves for that was measured, and the runtime doesn't promise it.
 
 ## Rules that must always hold
 1. I hear every word that anyone else said, once and in order, however late I come and however often I step away.
@@ -17,11 +17,11 @@ None.
 - A trimmed pause keeps its first 200 ms and its last 100 ms, so one of 300 ms or less is left whole.
 - A listener becomes live within 0.3 s of the present, and is behind again beyond 1.5 s.
 - The gathering's time runs from `begin`. When no voice has come for 200 ms, that time is recorded as silence.
-- The speaker may go on speaking during a prayer, and all of their pauses are then kept.
+- The speaker may go on speaking during a prayer, and all of their pauses are then kept. A gap of under 200 ms in which no frame of theirs arrives is made up later in the prayer.
 - A mark runs from the leader's `pray` to their `amen`, and can't be put on a silence that's over. It applies to the present, even if the leader is catching up, and stays on if the leader's connection drops.
 - One person speaks at a time. The floor goes to the first in line who is ready, which means live and with no word of anyone else's left to hear. Those who aren't keep their places. The leader needs a turn too, but goes to the front of the line.
 - Stepping away, hanging up or reconnecting gives up a turn or a place in line, but never a place in the recording.
 - A voice may arrive up to two seconds ahead of real time. Frames go out at most one second ahead of it.
 - The estimate assumes that the gathering will go on pausing as it has for the last ten minutes. It's `unknown` if that wouldn't catch the listener up within the gathering's four hours. After the end, it's the time that's left to listen.
-- A gathering ends by itself after four hours. Once it has ended it can't begin again, but any member may still hear it until the relay stops.
+- A gathering ends by itself after four hours, or sooner if memory runs out, even during a prayer. Once it has ended it can't begin again, but any member may still hear it until the relay stops.
 - A member has one connection at a time, and a new one replaces the old. Once they've joined, it may stay silent for any length of time.

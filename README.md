@@ -9,7 +9,9 @@ It spares the silences that the leader marks for prayer. One run of the relay ca
     stet build
     TOKENS=lee:replace-this-token-1,ann:replace-this-token-2 tmp/main --listen 127.0.0.1:7400 --leader lee
 
-`TOKENS` lists the members. Each has a one-word name, and a token that should be 16 random bytes in hex. The relay speaks plain TCP, so put a TLS tunnel or a VPN in front of it to reach people's homes.
+`TOKENS` lists the members. Each has a one-word name, and a token that should be 16 random bytes in hex. The relay speaks plain TCP, so put a TLS tunnel or a VPN in front of it to reach people's homes. Wrong tokens from a local or private address aren't slowed down, so behind those it matters all the more that tokens are random.
+
+Four hours of unbroken sound need a memory limit of about 1 GB. The limit is `STET_MEMORY`, as in `STET_MEMORY=1G`, or else the container's or the machine's. At 70% of it, every voice is `refused full`. When there's no room left for silence either, the gathering ends, and members can still join and hear it.
 
 A frame is judged to hold speech if the root mean square of its samples, around their mean, is at least 100. If a noisy room leaves no pauses to trim, raise that with `--speech-level`.
 
@@ -77,21 +79,38 @@ While a speaker's connection is frozen, the relay records silence, which they th
 ## What's proved
 
 Here "heard" means that the listener's client confirmed it.
-- Frames are handed to a listener in order and unchanged. None is skipped that holds speech or is marked for prayer, apart from the listener's own voice.
+
+**Every word, once and in order**
+- A voice's frame is recorded as speech exactly if the root mean square of its samples, around their mean, reaches the speech level. Nothing that's recorded ever changes.
+- Frames are handed to a listener in order and unchanged. None is skipped that holds speech or is marked for prayer, apart from the listener's own voice, which they're never handed.
+- No such frame is held back, unless the listener is away, has 50 unconfirmed, or has used up what their pace allows for now. Someone who's away is handed nothing, and keeps their place.
 - A newcomer starts at the first frame. Someone who reconnects resumes at the first frame that they hadn't heard, and no frame is repeated in any other way.
-- Every frame that's recorded during a prayer is marked, and nothing that's recorded ever changes.
-- No pause is trimmed for a listener whom the relay counts as live.
+- No pause is trimmed for a listener whom the relay counts as live. Any other skips all of a pause but its first 200 ms and its last 100 ms.
+
+**A marked silence is never shortened**
+- A prayer lasts from `pray` until `amen` or the end, and every frame that's recorded during it is marked.
+- When `amen` or `end` closes it, its frames take at least as long to play as the clock says it lasted. So do the frames that follow any voice in it, so a burst of voice can't stand in for the silence after it. Only the limit of four hours cuts that short.
+- Each tick of an open gathering brings the recording to within 200 ms of the clock. So a prayer that's still on when memory runs out is whole up to 200 ms before the last tick.
+
+**No voice from the past**
 - A voice enters the gathering only if its speaker has the floor, isn't away, has at most a second and a half of other frames left to hear, and has heard every word that the others have said.
 - While the gathering is open and there's memory for it, every frame from a live speaker who has the floor and is within the voice's pace is recorded unchanged. Speaking leaves them live, and no further behind.
-- `you behind`, the BEHIND of `catch_up` and the ten seconds that cost a speaker their turn all go by the frames from a member's place on, less their own voice.
-- When the floor is offered, it isn't left free if someone in line is live and has heard every word of the others.
-- The leader's commands are refused from anyone else.
+- `you behind`, the BEHIND of `catch_up` and the ten seconds that cost a speaker their turn all go by the frames from a member's place on, less their own voice. A listener who was live at their last delivery is allowed the full second and a half, until they reconnect.
+
+**Turns and the leader**
+- At each tick of an open gathering, a free floor goes to the first in line who is live and has heard every word of the others. The rest keep their places. A raised hand joins the back of the line, or the front if it's the leader's.
+- A turn ends only by the speaker's own `done`, `away`, hanging up or reconnecting, by their falling over ten seconds behind, by the leader's `next`, or with the gathering.
+- The leader's commands are refused from anyone else. From the leader, `begin` is accepted while the gathering is waiting, and the others while it's open. A replaced connection's commands do nothing.
+- Nobody joins unless the server library has accepted their token, and then only under that token's name.
+
+**Where the proofs stop.** Apart from the last line, they're about single calls on the shared state in src/gathering.stet, with the times and the commands that it's given. They say nothing of a call that panics, which changes nothing. Making those calls, and sending their answers, is only tested.
 
 ## What's only tested
 
-- Judging what's speech, how much of a pause is trimmed, that listeners do catch up and get their turns, and the WAIT of `catch_up`.
-- That the voice's pace allows two seconds at once, that a listener who has caught up is then allowed the full second and a half, and how long a freeze a speaker can ride out.
-- That a marked silence is recorded with as many frames as the clock says it lasted.
-- Signing in, reading and writing the protocol's lines, and their pace. test/run.stet holds a gathering of a hundred members on the built relay.
+- That the relay ticks and delivers every 20 ms, with the real time and the `--speech-level` that it was given, and that a hang-up is noticed.
+- Reading and writing the protocol's lines, their pace, and that only a member's token is accepted. src/main.tests checks generated conversations as a client sees them, and test/run.stet holds a gathering of a hundred members on the built relay.
+- That listeners do catch up in the end, the WAIT of `catch_up`, which reason a refusal gives, and the status lines other than `you behind`.
+- That the voice's pace allows two seconds at once, and how long a freeze a speaker can ride out.
+- `refused full`, and ending the gathering before memory runs out. src/main.tests simulates a shortage, and slow/full.stet really fills the built relay. That takes seven minutes, so it's run by hand, as its first lines say.
 
-Refusing a voice when memory runs short is neither proved nor tested. NOTES.md has the rules that must always hold, and the smaller ones.
+NOTES.md has the rules that must always hold, and the smaller ones.

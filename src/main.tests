@@ -173,6 +173,24 @@ test "a latecomer who confirms frames without playing them still gets them in re
   })
 }
 
+test "reconnecting doesn't get a latecomer to the present any sooner" {
+  with_relay(() => {
+    begin()
+    _ = send("lee", "pray\n")
+    wait(20s)
+
+    since = checkpoint()
+    var numbers = frame_numbers(join("ann"))
+    for _ in 0..10 {
+      close("ann")
+      last = numbers[numbers.size - 1]
+      numbers.append(frame_numbers(send("ann", "join secret-token-of-ann {last}\n")))
+    }
+
+    expect 100 <= numbers.size <= 50 + (checkpoint().at - since.at) / 20
+  })
+}
+
 test "a latecomer is sent the frames of a marked silence, and not of the pause before it" {
   with_relay(() => {
     begin()

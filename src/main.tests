@@ -373,6 +373,45 @@ test "a listener who comes and goes hears every word once, and each prayer for a
   })
 }
 
+// What a client may try, to get ahead. It confirms frames that it hasn't had the time to play.
+type Haste = confirm | resume | restart | away | back | pause(Few)
+type Hastes = List<Haste> where it.size <= 24
+
+test "whatever a client does, it's never sent more than a second ahead of real time" (
+  attempts: Hastes,
+) {
+  with_relay(() => {
+    begin()
+    _ = send("lee", "pray\n")
+    wait(20s)
+
+    since = checkpoint()
+    var numbers = frame_numbers(join("ann")), confirmed = -1
+    for attempt in attempts {
+      last = numbers[numbers.size - 1]
+      if attempt is :confirm | :resume { confirmed = last }
+      if attempt is :resume | :restart { close("ann") }
+      if attempt is :pause(tenths) { wait(100ms * tenths) }
+      arrived = frame_numbers(send("ann", match attempt {
+        :confirm => "heard {last}\n"
+        :resume => "join secret-token-of-ann {last}\n"
+        :restart => "join secret-token-of-ann\n"
+        :away => "away\n"
+        :back => "back\n"
+        :pause(_) => ""
+      }))
+
+      // What was lost with a connection is sent again at once, and doesn't count twice.
+      if attempt is :restart {
+        expect arrived.first() == confirmed + 1 and arrived.any(number => number >= last)
+      }
+
+      numbers.append(arrived.filter(number => number > last))
+      expect numbers.size <= 50 + (checkpoint().at - since.at) / 20
+    }
+  })
+}
+
 // ## When memory runs short
 
 test "a voice is refused when memory is short, and none of it is recorded" {

@@ -21,7 +21,7 @@
 - A mark runs from the leader's `pray` to their `amen`, and can't be put on a silence that's over. It applies to the present, even if the leader is catching up, and stays on if the leader's connection drops.
 - One person speaks at a time. The floor goes to the first in line who is ready, which means live and with no word of anyone else's left to hear. Those who aren't keep their places. The leader needs a turn too, but goes to the front of the line.
 - Stepping away, hanging up or reconnecting gives up a turn or a place in line, but never a place in the recording.
-- A voice may arrive up to two seconds ahead of real time. Frames go out at most one second ahead of it.
+- A voice may arrive up to two seconds ahead of real time. Frames go out at most one second ahead of it, however often their listener reconnects.
 - The estimate assumes that the gathering will go on pausing as it has for the last ten minutes. It's `unknown` if that wouldn't catch the listener up within the gathering's four hours. After the end, it's the time that's left to listen.
 - A gathering ends by itself after four hours, or sooner if memory runs out, even during a prayer. Once it has ended it can't begin again, but any member may still hear it until the relay stops.
 - A member has one connection at a time, and a new one replaces the old. Once they've joined, it may stay silent for any length of time.

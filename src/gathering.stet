@@ -1,5 +1,6 @@
 // The gathering that all connections share, and its rules. A change runs on a draft, so one that's
 // refused leaves nothing behind.
+import rate_limit { Bucket, BucketLimit }
 import shared_state { SharedState, Table, Visitor }
 import ./estimate { Estimate }
 import ./floor { Floor }
@@ -16,6 +17,10 @@ const max_frames = 4h / sound.frame_duration
 // A speaker who falls this far behind loses their turn, so that a dead connection can't hold it.
 const max_speaker_lag = 10s / sound.frame_duration
 
+// Frames go out no faster than they can be played, so confirming them early doesn't get anyone to
+// the present sooner.
+const listening_pace = BucketLimit { n: 1, per: sound.frame_duration, burst: place.max_unconfirmed }
+
 pub type Command = heard(Size) | voice(Samples) | away | back | hand | done | lead(Direction)
 
 // What only the leader may do.
@@ -24,7 +29,12 @@ pub type Direction = begin | pray | amen | next | end
 // One connection of a member's, which only `join` makes. Their newest replaces any earlier one.
 pub type Session { name: Text, number: Int }
 
-type Member { place: Place = Place.at_start(), is_away: Bool = false, session_count: Int = 0 }
+type Member {
+  allowance: Bucket,  // of the listening pace, which all their connections share
+  place: Place = Place.at_start(),
+  is_away: Bool = false,
+  session_count: Int = 0,
+}
 
 // A time on the clock, and the number of the first frame that was recorded after it.
 data Cue { at: MonotonicTime, frame: Size }
@@ -163,7 +173,8 @@ fn Gathering.phase(self) -> Phase {
 
 // A member who has been here before resumes where they left off. `last_heard` stands in for any
 // confirmation that was lost with their last connection.
-pub fn Gathering.join(edit self, name: Str, last_heard: Size? = none) -> Session fails Refusal {
+pub fn Gathering.join(edit self, name: Str, now: MonotonicTime, last_heard: Size? = none) -> Session
+    fails Refusal {
   claim @leaves_others_alone(old self, name)
   claim if succeeds and not (old @members).has(name) { @next_for(name) == 0 }
 
@@ -186,8 +197,11 @@ pub fn Gathering.join(edit self, name: Str, last_heard: Size? = none) -> Session
           else earlier.place.next)
   }
 
-  edit member = @members.get_or_insert(name, Member {})
+  edit member = @members.get_or_insert(name, Member { allowance: Bucket.full(listening_pace, now) })
   if last_heard is some(number) and not member.place.confirm(number) { fail :not_sent }
+
+  // The frames that went with the last connection are sent again, and don't count twice.
+  member.allowance.refund(listening_pace, now, member.place.unconfirmed.size)
   member.place.rewind()
   member.is_away = false
   member.session_count += 1
@@ -514,9 +528,9 @@ pub fn Gathering.cut_short(edit self) -> Bool {
 
 // ## Listening
 
-// Returns what to send a listener next, with up to `limit` frames, or none if their session has
-// been replaced.
-pub fn Gathering.deliver(edit self, session: Session, limit: Int) -> Update? {
+// Returns what to send a listener next, or none if their session has been replaced.
+pub fn Gathering.deliver(edit self, session: Session, now: MonotonicTime) -> Update? {
+  spec limit = (old @members).at(session.name).allowance.remaining(listening_pace, now)
   spec from = (old self).next_for(session.name)
   spec was_live = (old self).counts_as_live(session.name)
 
@@ -614,11 +628,21 @@ pub fn Gathering.deliver(edit self, session: Session, limit: Int) -> Update? {
   numbers: List<Size> = if member.is_away {
     []
   } else {
-    member.place.advance(@recorded, session.name, limit)
+    member.advance(@recorded, session.name, now)
   }
 
   frames = numbers.map(number => NumberedFrame { number, frame: @recorded.frame(number) })
   Update { view: @view(session.name), catch_up: @catch_up(session.name), frames }
+}
+
+// Moves a member on as far as their pace allows, and returns the numbers of the frames to send.
+fn Member.advance(edit self, recorded: Recording, name: Str, now: MonotonicTime) -> List<Size> {
+  numbers = @place.advance(recorded, name, limit: @allowance.remaining(listening_pace, now))
+  for _ in numbers {
+    :allowed = @allowance.try_take(listening_pace, now) else panic("the limit was exceeded")
+  }
+
+  numbers
 }
 
 fn Gathering.view(self, name: Str) -> View {

@@ -22,7 +22,7 @@ fn Call.begin(names: [Str]) -> Call {
 
 fn Call.join(edit self, name: Str) {
   played = copy @devices.get(name)?.played else []
-  @devices[name] = Device { session: @state.join(name), played }
+  @devices[name] = Device { session: @state.join(name, @now), played }
 }
 
 fn Call.run(edit self, name: Str, command: Command) {
@@ -35,7 +35,7 @@ fn Call.pass(edit self, frames: Int) {
     @state.tick(@now)
     for name in @devices.keys() {
       edit device = @devices[name]
-      latest = @state.deliver(device.session, 50) else panic("the session is current")
+      latest = @state.deliver(device.session, @now) else panic("the session is current")
       for numbered in latest.frames { device.buffer.push_back(numbered) }
       if device.is_playing and device.buffer.pop_front() is some(numbered) {
         @state.run(device.session, :heard(numbered.number), @now)

@@ -1,6 +1,5 @@
 // Handles each connection, and keeps time for all of them.
 import net
-import rate_limit { Bucket, BucketLimit }
 import serving
 import shared_state { SharedState }
 import tasks
@@ -8,7 +7,6 @@ import server/auth_throttle
 import server/config
 import server/listener
 import ./gathering { Command, Gathering, Session }
-import ./place
 import ./protocol
 import ./refusal { Refusal }
 import ./sound { frame_duration }
@@ -17,10 +15,6 @@ import ./update { View }
 const max_line_size = 1024
 const estimate_interval = 5s
 const ticked = tasks.Notify.new()
-
-// Frames go out no faster than they can be played, so confirming them early doesn't get anyone to
-// the present sooner.
-const listening_pace = BucketLimit { n: 1, per: frame_duration, burst: place.max_unconfirmed }
 
 // A voice is refused at 70% of the memory limit, but silence goes on being recorded. At 75% the
 // shared state can't grow, so no tick would work and no newcomer could join. The gathering ends in
@@ -78,7 +72,7 @@ fn leave(session: Session) {
 
 pub fn handle_connection(edit connection: listener.Connection, tokens: config.Tokens) {
   // **Only members get in,** each under the name that their token belongs to.
-  claim before Gathering.join(_, joining, _) {
+  claim before Gathering.join(_, joining, _, _) {
     last auth_throttle.verify_token_text(_, _, listed) returned :valid(owner)
       and owner == joining
       and identical(listed, tokens)
@@ -95,7 +89,7 @@ pub fn handle_connection(edit connection: listener.Connection, tokens: config.To
 
   session = shared_state.change(
     Shared,
-    (state, _) => state.join(name, request.last_heard),
+    (state, _) => state.join(name, Clock.monotonic(), request.last_heard),
   ) catch reason {
     return connection.send("bye {reason.name}\n")
   }
@@ -110,7 +104,7 @@ pub fn handle_connection(edit connection: listener.Connection, tokens: config.To
 
 // Runs the member's commands as they come, and sends them an update at each tick.
 fn converse(edit connection: listener.Connection, session: Session) {
-  var feed = Feed { allowance: Bucket.full(listening_pace, Clock.monotonic()) }
+  var feed = Feed {}
   loop {
     if feed.is_due() {
       lines = feed.next_lines(session) else return connection.send("bye replaced\n")
@@ -131,7 +125,6 @@ fn run(session: Session, command: Command) fails Refusal {
 
 // What one connection has been sent.
 type Feed {
-  allowance: Bucket,
   told: View? = none,
   last_tick: u32? = none,
   next_estimate_at: MonotonicTime = MonotonicTime.distant_past(),
@@ -142,11 +135,7 @@ fn Feed.is_due(self) -> Bool { @last_tick != Ticks.current() }
 // Returns none if the session has been replaced.
 fn Feed.next_lines(edit self, session: Session) -> Text? {
   now = Clock.monotonic()
-  limit = @allowance.remaining(listening_pace, now)
-  var latest = try shared_state.change(Shared, (state, _) => state.deliver(session, limit))
-  for _ in latest.frames {
-    :allowed = @allowance.try_take(listening_pace, now) else panic("the limit was exceeded")
-  }
+  var latest = try shared_state.change(Shared, (state, _) => state.deliver(session, now))
 
   // A listener gets an estimate as soon as they fall behind, and after that only now and then.
   if @told?.standing == latest.view.standing and now < @next_estimate_at {

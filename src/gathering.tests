@@ -1,5 +1,6 @@
 // These tests drive a gathering one frame's time after another, with members whose devices play
 // what they're sent in real time.
+import tasks
 import ./helpers { tone }
 
 type Device {
@@ -533,4 +534,28 @@ test "a gathering ends by itself after four hours, and a latecomer can still fin
 
   expect call.state.recorded.size() == 720_000 and call.view("ann").phase is :ended
   expect call.words_heard("ann").size == 10 and call.view("ann").standing is :finished
+}
+
+// ## What one member can cost the others
+
+// Every connection waits while the state is changed, so this has to be quick however long the
+// gathering is. A test counts its processor time in steps, so the machine's speed doesn't matter.
+fn Call.expect_cheap_reconnecting(self, name: Str) {
+  tasks.isolated(limits: tasks.Limits { cpu: :total(2s) }, () => {
+    var call = copy self
+    for _ in 0..5000 {
+      call.join(name)
+      call.run(name, :hand)
+      call.state.tick(call.now)
+      _ = call.state.deliver(call.devices[name].session, call.now)
+    }
+  })
+}
+
+test "reconnecting over and over before a long pause doesn't hold up the gathering" {
+  set_time_limit(120s)
+  var call = Call.begin([])
+  call.now += 1h
+  call.pass(1)
+  call.expect_cheap_reconnecting("ann")
 }

@@ -559,3 +559,34 @@ test "reconnecting over and over before a long pause doesn't hold up the gatheri
   call.pass(1)
   call.expect_cheap_reconnecting("ann")
 }
+
+type Run = nothing | speech | open_microphone | silence | prayer | bursts_of_hum
+
+// Fills the gathering with several minutes of one kind of sound, in this member's turn.
+fn Call.fill(edit self, name: Str, run: Run) {
+  frames = 10_000
+  @run("lee", :lead(:next))
+  @run("lee", :lead(if run is :prayer { :pray } else { :amen }))
+  expect @speaker_after(name, :hand) == name
+  match run {
+    :nothing => {}
+    :speech => @talk(name, frames)
+    :open_microphone => @talk(name, frames, amplitude: 5)
+    :silence | :prayer => @pass(frames)
+    :bursts_of_hum => for _ in 0..frames / 20 {
+      @talk(name, 5, amplitude: 5)
+      @pass(15)
+    }
+  }
+}
+
+test "nothing that a member or anyone else has said makes reconnecting costly" {
+  set_time_limit(120s)
+
+  // Ann never confirms the first frame, so each connection of hers starts from there.
+  var call = Call.begin(["ann"])
+  call.devices["ann"].is_playing = false
+  call.fill("ann", each(:nothing, :speech, :open_microphone))
+  call.fill("lee", each(Run.all))
+  call.expect_cheap_reconnecting("ann")
+}

@@ -105,17 +105,23 @@ pub fn Place.advance(edit self, recorded: Recording, name: Str, limit: Int) -> L
   is_live = @is_live(recorded, name)
   room = min(limit, max_unconfirmed - @unconfirmed.size)
   var numbers = List<Size>(), next = @next
+
+  // What isn't sent is skipped in one step, since it may be hours long and everyone is waiting.
   while next < recorded.size() {
-    if not recorded.frame(next).is_from(name) {
-      fate: recording.Fate = if is_live { :kept } else { recorded.fate(next) }
-      match fate {
-        :kept if numbers.size < room => numbers.push(next)
-        :kept | :undecided => break
-        :trimmed => {}
-      }
+    if recorded.frame(next).is_from(name) {
+      next = recorded.end_of_stretch(next)
+      continue
     }
 
-    next += 1
+    fate: recording.Fate = if is_live { :kept } else { recorded.fate(next) }
+    match fate {
+      :kept if numbers.size < room => {
+        numbers.push(next)
+        next += 1
+      }
+      :kept | :undecided => break
+      :trimmed => next = recorded.end_of_trim(next)
+    }
   }
 
   @next = next

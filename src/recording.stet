@@ -143,6 +143,17 @@ pub fn Recording.own_stretches(self, start: Size, name: Str) -> List<Stretch> {
   stretches
 }
 
+// The number after the last frame of the stretch that this one belongs to.
+pub fn Recording.end_of_stretch(self, number: Size) -> Size {
+  require number < @size()
+
+  claim number < result <= @size()
+  claim every later in number..result { @frame(later).has_same_speaker(@frame(number)) }
+
+  next = number + 1
+  next + (@size() - next).partition_point(ahead => @entries.at(next + ahead).stretch_start < next)
+}
+
 // Whether anyone but this member has said a word, from frame `start` on.
 pub fn Recording.has_words_of_others(self, start: Size, name: Str) -> Bool {
   claim result == any number in start..@size() {
@@ -191,6 +202,19 @@ pub fn Recording.fate(self, number: Size) -> Fate {
   }
 
   if frames_ahead == kept_at_end { :trimmed } else { :undecided }
+}
+
+// The number after the last frame that's trimmed from the same pause as this one.
+pub fn Recording.end_of_trim(self, number: Size) -> Size {
+  proved require @is_deep_in_pause(number)
+
+  claim number < result <= @size()
+  claim every later in number..result { @is_deep_in_pause(later) }
+
+  // The pause is known to last until `known`. Each further frame of it trims one more.
+  known = number + 1 + kept_at_end
+  more = (@size() - known).partition_point(ahead => @entries.at(known + ahead).pause_length > ahead)
+  number + 1 + more
 }
 
 // How many frames are trimmed, from frame `start` on.

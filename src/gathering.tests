@@ -399,6 +399,23 @@ test "a member who's away is sent nothing, even at the present, and misses no pa
   expect call.devices["ann"].played.map(each => Int(each.number)) == List.filled_by(61, at => at)
 }
 
+test "a member who is told that they're live is allowed the second and a half at once" {
+  var call = Call.begin_with_lee_speaking()
+  call.pass(20)
+  call.run("ann", :away)
+  call.pass(100)
+  call.talk("lee", 10)
+
+  // With the pause trimmed, she has just 0.3 s to hear. Her confirmations are slow to arrive.
+  call.run("ann", :back)
+  call.devices["ann"].is_playing = false
+  expect call.state.deliver(call.devices["ann"].session, call.now)?.view.standing is some(:live)
+  call.talk("lee", 60)
+  expect call.view("ann").standing is :live
+  call.talk("lee", 1)
+  expect call.view("ann").standing is :behind
+}
+
 // ## Anything at all
 
 type Person = lee | ann | bob

@@ -602,6 +602,11 @@ pub fn Gathering.deliver(edit self, session: Session, now: MonotonicTime) -> Upd
     @members.at(session.name).place.has_caught_up == was_live
   }
 
+  // Nobody is told that they're live and then held to less than that.
+  claim if result is some(latest) and latest.view.standing is :live {
+    @members.at(session.name).place.has_caught_up
+  }
+
   // What a listener is told goes by how far behind they are.
   claim if result is some(latest) and not @members.at(session.name).is_away {
     (latest.view.standing is :behind) == not @counts_as_live(session.name)

@@ -596,10 +596,11 @@ pub fn Gathering.deliver(edit self, session: Session, now: MonotonicTime) -> Upd
     }
   }
 
-  // A listener who's live is allowed a second and a half from now on, and any other has to catch
-  // up.
+  // A listener who's live, or whom this delivery brings to the present, is allowed a second and a
+  // half from now on. Any other has to catch up.
   claim if result is not none and not (old @members).at(session.name).is_away {
-    @members.at(session.name).place.has_caught_up == was_live
+    @members.at(session.name).place.has_caught_up
+      == (was_live or @time_behind(session.name) <= 300ms)
   }
 
   // Nobody is told that they're live and then held to less than that.

@@ -83,7 +83,8 @@ pub fn Place.advance(edit self, recorded: Recording, name: Str, limit: Int) -> L
 
   claim result.size <= max(limit, 0)
   claim every number in result { not recorded.frame(number).is_from(name) }
-  claim @has_caught_up == (old self).is_live(recorded, name)
+  claim @has_caught_up
+    == ((old self).is_live(recorded, name) or recorded.count_of_others(@position(), name) <= 15)
 
   // **Nothing is trimmed for a live listener.**
   claim if (old self).is_live(recorded, name) {
@@ -126,7 +127,7 @@ pub fn Place.advance(edit self, recorded: Recording, name: Str, limit: Int) -> L
 
   @next = next
   @unconfirmed.extend(numbers)
-  @has_caught_up = is_live
+  @has_caught_up = is_live or @lag(recorded, name) <= caught_up_lag
   numbers
 }
 

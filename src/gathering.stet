@@ -44,6 +44,7 @@ pub type Gathering {
   speech_level: Level,
   declared_phase: Phase = :waiting,
   timekeeper: Timekeeper = Timekeeper.new(MonotonicTime.distant_future()),  // set going by `begin`
+  began_at: ProofOnly<MonotonicTime> = proof_only(MonotonicTime.distant_future()),
   is_praying: Bool = false,
   // each `pray` of the present prayer, and each frame of a voice during it
   prayer_cues: ProofOnly<List<Cue>> = proof_only([]),
@@ -90,6 +91,10 @@ pub type Gathering {
   // Whatever time has been accounted for since a cue has been recorded, and marked.
   claim every cue in @prayer_cues { @is_marked_from(cue, until: @timekeeper.recorded_until) }
 
+  // The same goes for all the time since `begin`, marked or not.
+  claim @covers(Cue { at: @began_at, frame: 0 }, until: @timekeeper.recorded_until)
+  claim every method except [run, follow] { @began_at == old @began_at }
+
   // **Turns.** Whoever has the floor has heard every word that anyone else has said.
   claim if @turns.speaker is some(name) {
     @members.get(name) is some(member) and has_heard_the_others(member.place, @recorded, name)
@@ -109,11 +114,15 @@ pub type Gathering {
     }
   }
 
-// Whether all the frames since a cue are marked, and take at least as long to play as the clock
-// took to reach `until`. Only the gathering's four hours can cut that short.
-spec fn Gathering.is_marked_from(self, cue: Cue, until: MonotonicTime) -> Bool {
+// Whether the frames since a cue take at least as long to play as the clock took to reach `until`.
+// Only the gathering's four hours can cut that short.
+spec fn Gathering.covers(self, cue: Cue, until: MonotonicTime) -> Bool {
   cue.frame <= @recorded.size()
     and (20ms * (@recorded.size() - cue.frame) >= until - cue.at or 20ms * @recorded.size() >= 4h)
+}
+
+spec fn Gathering.is_marked_from(self, cue: Cue, until: MonotonicTime) -> Bool {
+  @covers(cue, until)
     and every number in cue.frame..@recorded.size() { @recorded.frame(number).is_marked }
 }
 
@@ -251,6 +260,8 @@ pub fn Gathering.run(edit self, session: Session, command: Command, now: Monoton
     :lead(:end) if succeeds => :ended
     else => old @declared_phase
   }
+
+  claim @began_at == if succeeds and command is :lead(:begin) { now } else { old @began_at }
 
   // Only the leader's `next` touches anyone else's turn, and only the leader goes ahead of them.
   claim match command {
@@ -394,6 +405,7 @@ fn Gathering.follow(edit self, direction: Direction, now: MonotonicTime) fails R
       if @phase() is not :waiting { fail :already_begun }
       @declared_phase = :open
       @timekeeper = Timekeeper.new(now)
+      @began_at = proof_only(now)
     }
     :pray => {
       @timekeeper.forget_lead(now)
@@ -432,6 +444,7 @@ pub fn Gathering.tick(edit self, now: MonotonicTime) {
 
   // Silence is recorded as it passes: within 200 ms, and never ahead of the clock.
   claim if @phase() is :open { now - @timekeeper.recorded_until < 200ms }
+  claim if @phase() is :open { now - @began_at < 20ms * @recorded.size() + 200ms }
   claim 20ms * (@recorded.size() - old @recorded.size())
     <= max(now - old @timekeeper.recorded_until, 0s)
 

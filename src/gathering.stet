@@ -283,16 +283,21 @@ pub fn Gathering.run(edit self, session: Session, command: Command, now: Monoton
       == (old @members).at(session.name).place.has_caught_up
     and @members.at(session.name).session_count == (old @members).at(session.name).session_count
 
-  // A frame counts as heard only when its own listener says so.
+  // A frame counts as heard only when its own listener says so, and then stays heard.
   claim @leaves_others_alone(old self, session.name)
-  claim every sent in (old @members).at(session.name).place.unconfirmed {
+  claim every sent: Size {
     @members.at(session.name).place.unconfirmed.has(sent)
-      == not (succeeds and command is :heard(number) and sent <= number)
+      == ((old @members).at(session.name).place.unconfirmed.has(sent)
+        and not (succeeds and command is :heard(number) and sent <= number))
   }
+
+  // Only a voice, or the end of a prayer, gives the others more to hear.
+  claim @recorded.size() == old @recorded.size()
+    or (succeeds and (command is :voice(_) or (old @is_praying and command is :lead(:amen | :end))))
 
   // **No word is lost.** A voice enters exactly if it's in turn, live and within its pace.
   claim if command is :voice(samples) {
-    succeeds == (old self).may_speak(session, now)
+    succeeds == ((old self).is_current(session) and (old self).may_speak(session.name, now))
       and if succeeds { @has_just_recorded(old self, session.name, samples) }
   }
 
@@ -345,11 +350,10 @@ pub fn Gathering.run(edit self, session: Session, command: Command, now: Monoton
   }
 }
 
-spec fn Gathering.may_speak(self, session: Session, now: MonotonicTime) -> Bool {
-  @is_current(session)
-    and @phase() is :open
-    and @turns.speaker == session.name
-    and @counts_as_live(session.name)
+spec fn Gathering.may_speak(self, name: Str, now: MonotonicTime) -> Bool {
+  @phase() is :open
+    and @turns.speaker == name
+    and @counts_as_live(name)
     and @timekeeper.is_within_pace(now)
 }
 
@@ -365,6 +369,7 @@ spec fn Gathering.has_added_cue(self, earlier: Gathering, now: MonotonicTime) ->
 }
 
 fn Gathering.speak(edit self, name: Str, samples: Samples, now: MonotonicTime) fails Refusal {
+  claim if @members.has(name) { succeeds == (old self).may_speak(name, now) }
   claim if succeeds { @has_just_recorded(old self, name, samples) }
   claim if @members.has(name) { @time_behind(name) == (old self).time_behind(name) }
   claim @is_praying == old @is_praying

@@ -183,6 +183,7 @@ test "after the end nobody speaks, and a latecomer still hears it all" {
   call.pass(100)
   call.run("lee", :lead(:end))
   expect call.run("lee", :voice(tone(1000))) fails :not_open
+  expect call.run("lee", :hand) fails :not_open
 
   call.join("ann")
   call.pass(120)

@@ -58,6 +58,13 @@ test "the relay won't start with a leader who isn't a member" {
   })
 }
 
+test "the relay won't start with a name that could pass for several words of a line" {
+  scenarios.run(main, autostart: false, settings: ["{tokens},ann lee:secret-token-of-al"], () => {
+    started = scenarios.run_command("--listen 127.0.0.1:8090 --leader lee")
+    expect started.exit_code == 2 and started.stderr.contains("has to be one word")
+  })
+}
+
 test "a member's new connection replaces the old one" {
   with_relay(() => {
     _ = join("ann")

@@ -2,6 +2,8 @@
 
 ## Open questions
 - What should happen when the relay runs out of memory? SPEC.md doesn't say. For now it refuses voices, and then ends the gathering once even silence won't fit, so that all that was said can still be heard. The room that it leaves for that was measured, and the runtime doesn't promise it.
+- Should the relay refuse to let anyone in with a token of under 16 bytes? SPEC.md doesn't say how members get in. For now it only logs a warning, and behind a tunnel or a VPN nothing slows a guesser down. Refusing would close that, but would lock out anyone who was given a short token.
+- Should a speaker's frames carry numbers? For now they don't, so a client that leaves out its quiet frames has its words run together, and now and then one is split by 200 ms of silence. Numbers would put each gap in its place, but would change the protocol for every client.
 
 ## Rules that must always hold
 1. I hear every word that anyone else said, once and in order, however late I come and however often I step away.
@@ -16,7 +18,7 @@
 ## Other rules
 - A trimmed pause keeps its first 200 ms and its last 100 ms, so one of 300 ms or less is left whole.
 - A listener becomes live within 0.3 s of the present, and is behind again beyond 1.5 s.
-- The gathering's time runs from `begin`. When no voice has come for 200 ms, that time is recorded as silence.
+- The gathering's time runs from `begin`. When a voice has fallen 200 ms behind it, in one gap or in several shorter ones, that time is recorded as one silence.
 - The speaker may go on speaking during a prayer, and all of their pauses are then kept. A gap of under 200 ms in which no frame of theirs arrives is made up later in the prayer.
 - A mark runs from the leader's `pray` to their `amen`, and can't be put on a silence that's over. It applies to the present, even if the leader is catching up, and stays on if the leader's connection drops.
 - One person speaks at a time. The floor goes to the first in line who is ready, which means live and with no word of anyone else's left to hear. Those who aren't keep their places. The leader needs a turn too, but goes to the front of the line.

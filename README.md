@@ -9,9 +9,9 @@ It spares the silences that the leader marks for prayer. One run of the relay ca
     stet build
     TOKENS=lee:replace-this-token-1,ann:replace-this-token-2 tmp/main --listen 127.0.0.1:7400 --leader lee
 
-`TOKENS` lists the members. Each has a one-word name, and a token that should be 16 random bytes in hex. The relay speaks plain TCP, so put a TLS tunnel or a VPN in front of it to reach people's homes. Wrong tokens from a local or private address aren't slowed down, so behind those it matters all the more that tokens are random.
+`TOKENS` lists the members. Each has a one-word name, and a token that should be 16 random bytes in hex. The relay speaks plain TCP, so put a TLS tunnel or a VPN in front of it to reach people's homes. Wrong tokens from a local or private address aren't slowed down, so behind those it matters all the more that tokens are random. A short one only gets a warning in the log, and four digits can be guessed in under a second.
 
-Four hours of unbroken sound need a memory limit of about 1 GB. The limit is `STET_MEMORY`, as in `STET_MEMORY=1G`, or else the container's or the machine's. At 70% of it, every voice is `refused full`. When there's no room left for silence either, the gathering ends, and members can still join and hear it.
+Four hours of unbroken sound need a memory limit of about 1 GB. The limit is `STET_MEMORY`, as in `STET_MEMORY=1G`, or else the container's or the machine's. At 70% of it, every voice is `refused full`. When there's no room left for silence either, the gathering ends, and members can still join and hear it. There's room for at most one connection for each half megabyte of the limit, and any more are told `bye try_later`.
 
 A frame is judged to hold speech if the root mean square of its samples, around their mean, is at least 100. If a noisy room leaves no pauses to trim, raise that with `--speech-level`.
 
@@ -65,6 +65,8 @@ Each message is one line. A frame is 20 ms of sound. Its SAMPLES are 640 bytes i
 The relay knows what someone has heard only from their client, so a client has to:
 - Play each frame for its full 20 ms, silent ones too. A gap in the numbers is a trimmed pause or the member's own voice, and takes no time.
 - Send `heard` after playing a frame and never before, at least every 100 ms while it's playing, even in its own turn. The relay sends at most 50 unconfirmed frames.
+- Send `heard` at once whenever it runs out of frames to play. Until then its member may stay behind for the whole of a pause, and can't be given the floor.
+- Send a `voice` every 20 ms while its member is speaking, the quiet frames too. Voices carry no numbers, so the relay can't tell a short gap from a slow network, and puts it in the wrong place.
 - Keep its unplayed frames across `away` and `back`, but drop them when it reconnects, since they're sent again.
 
 ## When a speaker's connection freezes
@@ -74,6 +76,7 @@ How far behind a member is counts every frame that they have yet to hear or skip
 While a speaker's connection is frozen, the relay records silence, which they then have to hear.
 - **A freeze of up to about a second and a half loses nothing.** The others hear a gap, and then every word. The margin is smaller by whatever the speaker already had left to hear.
 - **After a longer one, the speaker is told `you behind`.** All that they said during the freeze is `refused behind`, and so is what they say until they're told `you live`. None of it is saved for later, so they have to say it again. Catching up takes about a second, or longer during a prayer, whose silence is never trimmed.
+- If only their sending stalls for that long, their confirmations arrive among their words, and make them live partway through. Then up to two seconds from the middle of what they said enter late, and the rest is `refused behind` or `refused too_fast`.
 - They keep their turn, unless they fall more than ten seconds behind.
 
 ## What's proved
@@ -90,12 +93,12 @@ Here "heard" means that the listener's client confirmed it.
 **A marked silence is never shortened**
 - A prayer lasts from `pray` until `amen` or the end, and every frame that's recorded during it is marked.
 - When `amen` or `end` closes it, its frames take at least as long to play as the clock says it lasted. So do the frames that follow any voice in it, so a burst of voice can't stand in for the silence after it. Only the limit of four hours cuts that short.
-- Each tick of an open gathering brings the recording to within 200 ms of the clock. So a prayer that's still on when memory runs out is whole up to 200 ms before the last tick.
+- After each tick of an open gathering, the recording is less than 200 ms short of the time since `begin`. The same goes for the time since `pray`, so a prayer that's still on when memory runs out is whole up to 200 ms before the last tick.
 
 **No voice from the past**
 - A voice enters the gathering only if its speaker has the floor, isn't away, has at most a second and a half of other frames left to hear, and has heard every word that the others have said.
 - While the gathering is open and there's memory for it, every frame from a live speaker who has the floor and is within the voice's pace is recorded unchanged. Speaking leaves them live, and no further behind.
-- `you behind`, the BEHIND of `catch_up` and the ten seconds that cost a speaker their turn all go by the frames from a member's place on, less their own voice. A listener who was live at their last delivery is allowed the full second and a half, until they reconnect.
+- `you behind`, the BEHIND of `catch_up` and the ten seconds that cost a speaker their turn all go by the frames from a member's place on, less their own voice. A listener whose last delivery found or left them live is allowed the full second and a half, until they reconnect.
 
 **Turns and the leader**
 - At each tick of an open gathering, a free floor goes to the first in line who is live and has heard every word of the others. The rest keep their places. A raised hand joins the back of the line, or the front if it's the leader's.
@@ -108,7 +111,10 @@ Here "heard" means that the listener's client confirmed it.
 ## What's only tested
 
 - That the relay ticks and delivers every 20 ms, with the real time and the `--speech-level` that it was given, and that a hang-up is noticed.
-- Reading and writing the protocol's lines, their pace, and that only a member's token is accepted. src/main.tests checks generated conversations as a client sees them, and test/run.stet holds a gathering of a hundred members on the built relay.
+- Reading and writing the protocol's lines, and that only a member's token is accepted. src/main.tests checks generated conversations as a client sees them, and test/run.stet holds a gathering of a hundred members on the built relay.
+- That frames go out as fast as they can be played and at most a second ahead of that, however often a member reconnects.
+- That a member who reconnects over and over doesn't hold up the others, even with an hour's pause to skip.
+- `bye try_later` from a relay with no room, in test/crowd.stet. It's also sent after many wrong tokens from a public address, which has no test.
 - That listeners do catch up in the end, the WAIT of `catch_up`, which reason a refusal gives, and the status lines other than `you behind`.
 - That the voice's pace allows two seconds at once, and how long a freeze a speaker can ride out.
 - `refused full`, and ending the gathering before memory runs out. src/main.tests simulates a shortage, and slow/full.stet really fills the built relay. That takes seven minutes, so it's run by hand, as its first lines say.

@@ -17,6 +17,14 @@ test "a voice that's a little late gets no gap, and one that stops is followed b
   expect keeper.take_silence(start + 240ms) == 1
 }
 
+test "short gaps in a voice add up, and are recorded as one silence" {
+  start = Clock.monotonic()
+  var keeper = Timekeeper.new(start)
+  expect keeper.admit_voice(start)
+  expect keeper.take_silence(start + 140ms) == 0 and keeper.admit_voice(start + 140ms)
+  expect keeper.take_silence(start + 240ms) == 10
+}
+
 test "a voice can't run more than two seconds ahead of the clock" {
   start = Clock.monotonic()
   var keeper = Timekeeper.new(start)

@@ -2,7 +2,7 @@
 import codec
 import runtime
 import tasks
-import server/scenarios { checkpoint, close, send_sigterm, wait, write_bytes }
+import server/scenarios { HostProcess, checkpoint, close, send_sigterm, wait, write_bytes }
 import ./helpers { tone }
 
 with scenarios
@@ -282,6 +282,58 @@ test "a higher speech level makes a noisy room's hum a pause" {
     begin()
     _ = send("lee", voice_line(499))
     expect join("ann").contains(" pause lee ")
+  })
+}
+
+// ## Which tokens the relay starts with
+
+// Starts a relay with `list` as its TOKENS, and gives it time to listen or to exit.
+fn with_tokens(list: Str, scenario: fn(HostProcess)) {
+  scenarios.run(main, autostart: false, settings: ["TOKENS={list}"], () => {
+    relay = scenarios.start_command("--listen 127.0.0.1:8090 --leader lee")
+    _ = relay.wait_for_exit(100ms)
+    scenario(relay)
+  })
+}
+
+// The error has to be all that's printed, so there's no room in it for a part of an entry.
+fn expect_refused(list: Str, error: Str) {
+  with_tokens(list, relay => {
+    expect relay.exit_code() == 2
+    expect relay.stdout() == "" and relay.stderr() == "error: TOKENS: {error}\n"
+  })
+}
+
+fn too_short(entry: Int) -> Text {
+  "entry {entry} is too short: a token needs at least 16 bytes"
+}
+
+test "the relay won't start with a token that's short enough to guess" {
+  (list, entry) = each(
+    ("lee:7391,ann:0123456789abcdef", 1),
+    ("lee:0123456789abcdef,ann:fedcba987654321", 2),
+    ("lee:0123456789abcdef,lee:7391,ann:a b", 2),
+    ("lee:0123456789abcdef,fedcba9876543210:ann", 2),
+    ("lee:0123456789abcdef,ann:", 2),
+  )
+  expect_refused(list, too_short(entry))
+}
+
+test "the relay won't take its tokens as JSON" {
+  list =
+    each(`{"7391":"lee"}`, `{"0123456789abcdef":"lee"}`, `{"7391":"a-name-as-long-as-a-token"}`)
+  expect_refused(
+    each("", " \t\r\n") + list,
+    "it has to be name:token pairs separated by commas, and can't be JSON",
+  )
+}
+
+test "16 bytes are enough for a token, and a shorter guess is just a wrong one" {
+  token = each("0123456789abcdef", "éééééééé")
+  with_tokens("lee:{token},ann:fedcba9876543210", _ => {
+    expect send("lee", "join {token}\n").starts_with("welcome lee\n")
+    expect send("ann", "join fedcba9876543210\n").starts_with("welcome ann\n")
+    expect send("stranger", "join 7391\n") == "bye bad_token\n"
   })
 }
 

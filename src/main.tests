@@ -337,6 +337,36 @@ test "16 bytes are enough for a token, and a shorter guess is just a wrong one" 
   })
 }
 
+// A name may come twice, and may be long enough to pass for a token.
+type Holder = lee | ann | the_reverend_annabelle
+type TokenSize = Int where 0 <= it <= 40
+type Roster = List<(Holder, TokenSize)> where it.size <= 4
+
+// Each entry's token has a letter of its own, so that none is repeated.
+fn letters(index: Int, size: Int) -> Text { "wxyz"[index..index + 1].repeat(size) }
+
+test "the relay never listens while any token is under 16 bytes, however it's listed" (
+  roster: Roster,
+  is_json: Bool,
+) {
+  var entries = List<Text>()
+  for index, (holder, size) in roster {
+    token = letters(index, size)
+    entries.push(if is_json { "\"{token}\":\"{holder.name}\"" } else { "{holder.name}:{token}" })
+  }
+
+  entries.push(if is_json { `"0123456789abcdef":"lee"` } else { "lee:0123456789abcdef" })
+  list = entries.join(",")
+  with_tokens(if is_json { "\{{list}}" } else { list }, relay => {
+    is_listening = relay.stdout().contains("listening on")
+    if roster.any(((_, size)) => size < 16) {
+      expect not is_listening
+    } else {
+      expect is_listening or is_json
+    }
+  })
+}
+
 // ## Whole conversations, as the clients see them
 
 data HeardFrame { number: Int, kind: Text, samples: Text? }

@@ -2,7 +2,6 @@
 
 ## Open questions
 - What should happen when the relay runs out of memory? SPEC.md doesn't say. For now it refuses voices, and then ends the gathering once even silence won't fit, so that all that was said can still be heard. The room that it leaves for that was measured, and the runtime doesn't promise it.
-- Should the relay refuse to let anyone in with a token of under 16 bytes? SPEC.md doesn't say how members get in. For now it only logs a warning, and behind a tunnel or a VPN nothing slows a guesser down. Refusing would close that, but would lock out anyone who was given a short token.
 - Should a speaker's frames carry numbers? For now they don't, so a client that leaves out its quiet frames has its words run together, and now and then one is split by 200 ms of silence. Numbers would put each gap in its place, but would change the protocol for every client.
 
 ## Rules that must always hold
@@ -14,6 +13,8 @@
 6. Only members get in, and only the leader begins, ends, marks a silence or cuts a turn short.
 7. In my turn, while I'm live and within the voice's pace, every frame that I speak enters the gathering, unless the relay is out of room.
 8. My own voice never puts me behind.
+9. The relay never listens while any of its tokens is under 16 bytes.
+10. The relay never prints a token.
 
 ## Other rules
 - A trimmed pause keeps its first 200 ms and its last 100 ms, so one of 300 ms or less is left whole.

@@ -7,19 +7,22 @@ It spares the silences that the leader marks for prayer. One run of the relay ca
 ## Running it
 
     stet build
-    TOKENS=lee:replace-this-token-1,ann:replace-this-token-2 tmp/main --listen 127.0.0.1:7400 --leader lee
+    lee=$(openssl rand -hex 16) ann=$(openssl rand -hex 16)
+    TOKENS=lee:$lee,ann:$ann tmp/main --listen 127.0.0.1:7400 --leader lee
 
-`TOKENS` lists the members. Each has a one-word name, and a token that should be 16 random bytes in hex. The relay speaks plain TCP, so put a TLS tunnel or a VPN in front of it to reach people's homes. Wrong tokens from a local or private address aren't slowed down, so behind those it matters all the more that tokens are random. A short one only gets a warning in the log, and four digits can be guessed in under a second.
+`TOKENS` lists the members as `name:token,name:token`, and can't be JSON. A name is one word, and a member may have several tokens. Each token has at least 16 bytes. Otherwise the relay exits with code 2 before it listens, and gives the place of the first such entry, counting from 1.
+
+The relay can't tell whether a token is random, and doesn't try, so make each one with `openssl rand -hex 16`. It speaks plain TCP, so put a TLS tunnel or a VPN in front of it to reach people's homes. Wrong tokens from a local or private address aren't slowed down, so behind those it matters all the more that tokens are random.
 
 Four hours of unbroken sound need a memory limit of about 1 GB. The limit is `STET_MEMORY`, as in `STET_MEMORY=1G`, or else the container's or the machine's. At 70% of it, every voice is `refused full`. When there's no room left for silence either, the gathering ends, and members can still join and hear it. There's room for at most one connection for each half megabyte of the limit, and any more are told `bye try_later`.
 
 A frame is judged to hold speech if the root mean square of its samples, around their mean, is at least 100. If a noisy room leaves no pauses to trim, raise that with `--speech-level`.
 
-To try it, run this in bash while the relay is up. Lee begins the gathering, and Ann comes three seconds late.
+To try it, start the relay in the background with `&`, and run this in the same bash. Lee begins the gathering, and Ann comes three seconds late.
 
-    exec 3<>/dev/tcp/127.0.0.1/7400; printf 'join replace-this-token-1\nbegin\n' >&3
+    exec 3<>/dev/tcp/127.0.0.1/7400; printf 'join %s\nbegin\n' $lee >&3
     sleep 3
-    exec 4<>/dev/tcp/127.0.0.1/7400; printf 'join replace-this-token-2\n' >&4; head -n 9 <&4
+    exec 4<>/dev/tcp/127.0.0.1/7400; printf 'join %s\n' $ann >&4; head -n 9 <&4
 
 She sees something like this:
 

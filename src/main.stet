@@ -8,6 +8,7 @@ import tasks
 import server/config
 import server/listener
 import ./gathering
+import ./member_tokens
 import ./protocol
 import ./sound
 import ./talk { Shared }
@@ -24,7 +25,7 @@ data Options is cli.Cli {
 
 fn main() {
   Options { listen: address, leader, speech_level } = cli.read<Options>("relay")
-  tokens = config.tokens_from_env("TOKENS")
+  tokens = member_tokens.read_from_env()
   if not tokens.names().all(name => protocol.is_name(name)) {
     fail config.exit_error(2, "each name in TOKENS has to be one word")
   }

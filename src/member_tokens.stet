@@ -1,0 +1,37 @@
+// Reads TOKENS, and refuses a token that a stranger could guess.
+import settings
+import server/config
+
+const min_size = 16
+
+// An entry is known only by its place, counting from 1, since even its name may be a token.
+type Mistake = is_json | too_short(entry: Int)
+
+pub fn read_from_env() -> config.Tokens {
+  // This comes first, since the library's errors don't say which entry is wrong. The library keeps
+  // only hashes, so the tokens can't be checked afterward either.
+  if settings.secret("TOKENS") is some(list)
+      and first_mistake(list.expose().exact_bytes()) is some(mistake) {
+    fail config.invalid("TOKENS", describe(mistake))
+  }
+
+  config.tokens_from_env("TOKENS")
+}
+
+// Splits the list as the library does, and leaves it to refuse an entry that has no token.
+fn first_mistake(list: [u8]) -> Mistake? {
+  if list.trim_start().starts_with("\{") { return :is_json }
+  for index, entry in list.split(',').list() {
+    token = entry.cut(':').1 else continue
+    if token.size < min_size { return :too_short(index + 1) }
+  }
+
+  none
+}
+
+fn describe(mistake: Mistake) -> LogLine {
+  match mistake {
+    :is_json => "it has to be name:token pairs separated by commas, and can't be JSON"
+    :too_short(entry) => "entry {entry} is too short: a token needs at least {min_size} bytes"
+  }
+}

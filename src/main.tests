@@ -1,6 +1,7 @@
 // These tests run the real main on a simulated network and clock.
 import codec
 import runtime
+import system
 import tasks
 import server/scenarios { HostProcess, checkpoint, close, send_sigterm, wait, write_bytes }
 import ./helpers { tone }
@@ -334,6 +335,55 @@ test "16 bytes are enough for a token, and a shorter guess is just a wrong one" 
     expect send("lee", "join {token}\n").starts_with("welcome lee\n")
     expect send("ann", "join fedcba9876543210\n").starts_with("welcome ann\n")
     expect send("stranger", "join 7391\n") == "bye bad_token\n"
+  })
+}
+
+fn too_long(entry: Int) -> Text {
+  "entry {entry} is too long: a token can have at most 1000 bytes"
+}
+
+fn not_one_word(entry: Int) -> Text {
+  "entry {entry} is not one word: a token has to be UTF-8, with no space, tab or line break"
+}
+
+test "the relay won't start with a token that isn't one word of a join line" {
+  token = each(
+    "the lord is my shepherd",
+    "the-lord-is\tmy-shepherd",
+    " 0123456789abcdef",
+    "0123456789abcdef\n",
+    "0123456789abcdef\r",
+    "0123456789abcdef 7",
+    system.decode_file_name(concat(["0123456789abcdef", [0xe9]])),
+  )
+  expect_refused("lee:{token}", not_one_word(1))
+}
+
+test "the relay won't start with a token of over 1,000 bytes" {
+  token = each("x".repeat(1001), "x".repeat(1020), "é".repeat(501), "x".repeat(20_000))
+  expect_refused("lee:{token}", too_long(1))
+}
+
+test "the error is about the first bad token, and about its size before its spaces" {
+  long = "a b".repeat(400)
+  (list, error) = each(
+    ("lee:a b,ann:{long}", too_short(1)),
+    ("lee:{long},ann:7391", too_long(1)),
+    ("lee:0123456789abcdef,lee:the lord is my shepherd,ann:7391", not_one_word(2)),
+    ("lee,ann:{long}", too_long(2)),
+  )
+  expect_refused(list, error)
+}
+
+test "the leader can join and reconnect with a phrase in one word, or with the longest token" {
+  token = each("the-lord-is-my-shepherd", "psalm:23:the-lord", "x".repeat(1000))
+  with_tokens("lee:{token}", _ => {
+    lines = send("lee", "join {token}\nbegin\n")
+    expect lines.starts_with("welcome lee\n") and frame_numbers(lines).first() == 0
+    expect send("tablet", "join {token} 0\n").starts_with("welcome lee\n")
+
+    // The line has room for any frame's number.
+    expect send("phone", "join {token} {1 << 56}\r\n") == "bye not_sent\n"
   })
 }
 

@@ -417,6 +417,49 @@ test "the relay never listens while any token is under 16 bytes, however it's li
   })
 }
 
+// A token of letters, on either side of what a line can hold, with anything at all put among them.
+type Oddity = nothing | byte(u8) | char(Char)
+type LetterCount = Int where 0 <= it <= 1100
+data OddToken { before: LetterCount, oddity: Oddity, after: Few }
+type OddTokens = List<OddToken> where it.size <= 3
+
+fn OddToken.bytes(self, index: Int) -> List<u8> {
+  middle: List<u8> = match @oddity {
+    :nothing => []
+    :byte(byte) => [byte]
+    :char(char) => copy "{char}".bytes
+  }
+
+  concat([letters(index, 16 + @before), middle, letters(index, @after)])
+}
+
+test "if the relay starts, every token joins and reconnects, and either way none is printed" (
+  drawn: OddTokens,
+) {
+  given = List.filled_by(drawn.size, index => drawn[index].bytes(index))
+  entries = given.map(token => ",ann:{system.decode_file_name(token)}")
+  with_tokens("lee:0123456789abcdef" + entries.join(""), relay => {
+    if relay.exit_code() is none {
+      _ = send("lee", "join 0123456789abcdef\nbegin\n")
+      for token in given {
+        for resume in ["", " 0"] {
+          reply = write_bytes("ann", concat(["join ", token, resume, "\n"]), 100ms)
+          expect reply.bytes().starts_with("welcome ann\n")
+          close("ann")
+        }
+      }
+    } else {
+      expect relay.exit_code() == 2
+      expect drawn.any(token => token.oddity is not :nothing)
+        or given.any(token => token.size > 1000)
+    }
+
+    printed = relay.stdout() + relay.stderr()
+    expect not printed.contains("0123456789abcdef")
+    expect every index in 0..given.size { not printed.contains(letters(index, 16)) }
+  })
+}
+
 // ## Whole conversations, as the clients see them
 
 data HeardFrame { number: Int, kind: Text, samples: Text? }

@@ -14,7 +14,8 @@
 7. In my turn, while I'm live and within the voice's pace, every frame that I speak enters the gathering, unless the relay is out of room.
 8. My own voice never puts me behind.
 9. The relay never listens while any of its tokens is under 16 bytes.
-10. The relay never prints a token.
+10. If the relay starts, every member can join, and reconnect, with the token that they were given.
+11. The relay never prints a token.
 
 ## Other rules
 - A trimmed pause keeps its first 200 ms and its last 100 ms, so one of 300 ms or less is left whole.

@@ -13,6 +13,11 @@ expect is_name("Zoë") and not is_name(each("", "ann lee", "ann\n"))
 
 // ## From a client
 
+// Whether a client's line could carry these bytes as one of its words.
+pub fn is_word(bytes: [u8]) -> Bool {
+  not bytes.is_empty() and bytes.utf8() is not none and not bytes.any(byte => byte.is_space())
+}
+
 // A connection's first line.
 pub data Join { token: Text, last_heard: Size? }
 

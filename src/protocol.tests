@@ -29,3 +29,8 @@ test "a voice has exactly one frame of samples" {
 test "no line is both a join and a command" (line: List<u8>) {
   expect parse_join(line) is none or parse_command(line) is none
 }
+
+test "a word is exactly what a join line gives back as its token" (token: List<u8>) {
+  request = parse_join(concat(["join ", token]))
+  expect is_word(token) == (request is some(join) and join.token.bytes == token)
+}

@@ -111,12 +111,17 @@ Here "heard" means that the listener's client confirmed it.
 - The leader's commands are refused from anyone else. From the leader, `begin` is accepted while the gathering is waiting, and the others while it's open. A replaced connection's commands do nothing.
 - Nobody joins unless the server library has accepted their token, and then only under that token's name.
 
-**Where the proofs stop.** Apart from the last line, they're about single calls on the shared state in src/gathering.stet, with the times and the commands that it's given. They say nothing of a call that panics, which changes nothing. Making those calls, and sending their answers, is only tested.
+**Tokens**
+- The relay doesn't listen until `TOKENS` has been read and checked. The check splits it at each comma, and takes what follows an entry's first colon as its token. It passes only if each of those has from 16 to 1,000 bytes, is UTF-8, and has no ASCII white space.
+- When the check blames an entry, that's the first one whose token breaks the rule.
+
+**Where the proofs stop.** Apart from those about tokens, they're about single calls on the shared state in src/gathering.stet, with the times and the commands that it's given. They say nothing of a call that panics, which changes nothing. Making those calls, and sending their answers, is only tested.
 
 ## What's only tested
 
 - That the relay ticks and delivers every 20 ms, with the real time and the `--speech-level` that it was given, and that a hang-up is noticed.
 - Reading and writing the protocol's lines, and that only a member's token is accepted. src/main.tests checks generated conversations as a client sees them, and test/run.stet holds a gathering of a hundred members on the built relay.
+- That JSON is refused, that the server library finds the same tokens in `TOKENS` as the check does, and that each can then join and reconnect. The same goes for the error's wording and exit code, and for no token being printed.
 - That frames go out as fast as they can be played and at most a second ahead of that, however often a member reconnects.
 - That a member who reconnects over and over doesn't hold up the others, even with an hour's pause to skip.
 - `bye try_later` from a relay with no room, in test/crowd.stet. It's also sent after many wrong tokens from a public address, which has no test.

@@ -24,6 +24,9 @@ data Options is cli.Cli {
 }
 
 fn main() {
+  // The relay doesn't listen until its tokens have been checked.
+  claim before listener.serve { member_tokens.read_from_env returned _ }
+
   Options { listen: address, leader, speech_level } = cli.read<Options>("relay")
   tokens = member_tokens.read_from_env()
   if not tokens.names().all(name => protocol.is_name(name)) {

@@ -4,7 +4,8 @@ import net
 import settings
 import server/listener { Connection }
 
-fn token_of(name: Str) -> Text { "a-test-token-for-{name}" }
+// Each is as long as a token can be.
+fn token_of(name: Str) -> Text { "a-test-token-for-{name}".pad_end(1000, '.') }
 
 pub fn with_connection<R: Owned, E>(
   port: net.Port,

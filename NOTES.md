@@ -1,8 +1,7 @@
 # Notes
 
 ## Open questions
-- What should happen when the relay runs out of memory? SPEC.md doesn't say. For now it refuses voices, and then ends the gathering once even silence won't fit, so that all that was said can still be heard. The room that it leaves for that was measured, and the runtime doesn't promise it.
-- Should a speaker's frames carry numbers? For now they don't, so a client that leaves out its quiet frames has its words run together, and now and then one is split by 200 ms of silence. Numbers would put each gap in its place, but would change the protocol for every client.
+None.
 
 ## Rules that must always hold
 1. I hear every word that anyone else said, once and in order, however late I come and however often I step away.
@@ -29,3 +28,4 @@
 - The estimate assumes that the gathering will go on pausing as it has for the last ten minutes. It's `unknown` if that wouldn't catch the listener up within the gathering's four hours. After the end, it's the time that's left to listen.
 - A gathering ends by itself after four hours, or sooner if memory runs out, even during a prayer. Once it has ended it can't begin again, but any member may still hear it until the relay stops.
 - A member has one connection at a time, and a new one replaces the old. Once they've joined, it may stay silent for any length of time.
+- In `TOKENS`, a name ends at its entry's first colon, so a token may hold colons. An entry whose name and token are swapped is caught only if the name isn't fit to be a token, as when it's under 16 bytes.

@@ -12,7 +12,7 @@ It spares the silences that the leader marks for prayer. One run of the relay ca
 
 `TOKENS` lists the members as `name:token,name:token`, and can't be JSON. A name is one word, and a member may have several tokens. Each token has from 16 to 1,000 bytes, and has to be one word of a `join` line: UTF-8, with no space, tab or line break. If one breaks that rule, the relay exits with code 2 before it listens. The error gives the place of the first such entry, counting from 1, and says whether its token is too short, too long or not one word. It prints no part of any entry.
 
-The relay also exits with code 2 if a token is repeated, or has a comma, a double quote or an ASCII control character. That error comes from the server library, so ignore what it says of JSON and of longer tokens.
+A comma always starts the next entry, so no token can hold one. The relay also exits with code 2 if a token is repeated, or has a double quote or an ASCII control character. That error comes from the server library, so ignore what it says of JSON and of longer tokens.
 
 The relay can't tell whether a token is random, and doesn't try, so make each one with `openssl rand -hex 16`. It speaks plain TCP, so put a TLS tunnel or a VPN in front of it to reach people's homes. Wrong tokens from a local or private address aren't slowed down, so behind those it matters all the more that tokens are random.
 

@@ -4,9 +4,9 @@
 None.
 
 ## Rules that must always hold
-1. I hear every word that anyone else said, once and in order, however late I come and however often I step away.
+1. I hear every word that anyone else said, once and in order, however late I come, however often I step away and at any speed.
 2. A silence that the leader marked for prayer is never shortened.
-3. My voice never enters the gathering while I'm still hearing the past: while I have yet to hear a word of someone else's, or more than a second and a half of other frames.
+3. At any speed, my voice never enters the gathering while I'm still hearing the past: while I have yet to hear a word of someone else's, or more than a second and a half of other frames.
 4. I speak only in my turn, and only once I've heard every word that the others have said.
 5. Pauses are trimmed only while I'm behind. Once I'm live, I hear everything.
 6. Only members get in, and only the leader begins, ends, marks a silence or cuts a turn short.
@@ -15,6 +15,8 @@ None.
 9. The relay never listens while any of its tokens is under 16 bytes.
 10. If the relay starts, every member can join, and reconnect, with the token that they were given.
 11. The relay never prints a token.
+12. I'm never told to play a frame faster than I asked, or faster than 100 if it's marked for prayer or I've been told that I'm live.
+13. Whatever my client does, it gets through the frames at most a second sooner than they take to play.
 
 ## Other rules
 - A trimmed pause keeps its first 200 ms and its last 100 ms, so one of 300 ms or less is left whole.
@@ -24,8 +26,11 @@ None.
 - A mark runs from the leader's `pray` to their `amen`, and can't be put on a silence that's over. It applies to the present, even if the leader is catching up, and stays on if the leader's connection drops.
 - One person speaks at a time. The floor goes to the first in line who is ready, which means live and with no word of anyone else's left to hear. Those who aren't keep their places. The leader needs a turn too, but goes to the front of the line.
 - Stepping away, hanging up or reconnecting gives up a turn or a place in line, but never a place in the recording.
-- A voice may arrive up to two seconds ahead of real time. Frames go out at most one second ahead of it, however often their listener reconnects.
-- The estimate assumes that the gathering will go on pausing as it has for the last ten minutes. It's `unknown` if that wouldn't catch the listener up within the gathering's four hours. After the end, it's the time that's left to listen.
+- A voice may arrive up to two seconds ahead of real time, whatever speed its speaker listens at.
+- Frames go out fast enough to be played at their speeds without a gap, and at most one second of playing time ahead of that. Those that are lost with a connection don't count twice.
+- How far behind someone is counts 20 ms for each frame, at any speed. One member's speed changes nothing for another.
+- The estimate counts the frames that have been sent at the speeds that they went at, marked ones at their full length, and the rest at the chosen speed. It assumes that the gathering will go on pausing and praying as it has for the last ten minutes. It's `unknown` if that wouldn't catch the listener up within the gathering's four hours. After the end, it's the time that's left to listen.
+- Each change of speed while behind gets an estimate of its own, and the five seconds until the next one start again.
 - A gathering ends by itself after four hours, or sooner if memory runs out, even during a prayer. Once it has ended it can't begin again, but any member may still hear it until the relay stops.
 - A member has one connection at a time, and a new one replaces the old. Once they've joined, it may stay silent for any length of time.
 - In `TOKENS`, a name ends at its entry's first colon, so a token may hold colons. An entry whose name and token are swapped is caught only if the name isn't fit to be a token, as when it's under 16 bytes.

@@ -9,7 +9,7 @@ test "in a gathering that keeps its rhythm, the estimate is right to within a se
   expect guess.behind_by == 20ms * (10 * sentence.size)
 
   while not listener.is_live(recorded, "ann") {
-    _ = listener.advance(recorded, "ann", 50)
+    _ = listener.advance(recorded, "ann", 1s)
     if listener.unconfirmed.first() is some(number) { expect listener.confirm(number) }
     recorded.append(frame_of(sentence[recorded.size() % sentence.size]))
     elapsed += 20ms

@@ -1,6 +1,5 @@
 // The gathering that all connections share, and its rules. A change runs on a draft, so one that's
 // refused leaves nothing behind.
-import rate_limit { Bucket, BucketLimit }
 import shared_state { SharedState, Table, Visitor }
 import ./estimate { Estimate }
 import ./floor { Floor }
@@ -17,9 +16,9 @@ const max_frames = 4h / sound.frame_duration
 // A speaker who falls this far behind loses their turn, so that a dead connection can't hold it.
 const max_speaker_lag = 10s / sound.frame_duration
 
-// Frames go out no faster than they can be played, so confirming them early doesn't get anyone to
-// the present sooner.
-const listening_pace = BucketLimit { n: 1, per: sound.frame_duration, burst: place.max_unconfirmed }
+// Frames go out at most this far ahead of when they can be played, so confirming them early doesn't
+// get anyone to the present sooner.
+const max_lead = 1s
 
 pub type Command = heard(Size) | voice(Samples) | away | back | hand | done | lead(Direction)
 
@@ -30,7 +29,8 @@ pub type Direction = begin | pray | amen | next | end
 pub type Session { name: Text, number: Int }
 
 type Member {
-  allowance: Bucket,  // of the listening pace, which all their connections share
+  // the soonest that they can have played all that they've been sent, on any connection
+  busy_until: MonotonicTime,
   place: Place = Place.at_start(),
   is_away: Bool = false,
   session_count: Int = 0,
@@ -206,11 +206,11 @@ pub fn Gathering.join(edit self, name: Str, now: MonotonicTime, last_heard: Size
           else earlier.place.next)
   }
 
-  edit member = @members.get_or_insert(name, Member { allowance: Bucket.full(listening_pace, now) })
+  edit member = @members.get_or_insert(name, Member { busy_until: now })
   if last_heard is some(number) and not member.place.confirm(number) { fail :not_sent }
 
   // The frames that went with the last connection are sent again, and don't count twice.
-  member.allowance.refund(listening_pace, now, member.place.unconfirmed.size)
+  member.busy_until -= place.playing_time(member.place.unconfirmed)
   member.place.rewind()
   member.is_away = false
   member.session_count += 1
@@ -548,7 +548,6 @@ pub fn Gathering.cut_short(edit self) -> Bool {
 
 // Returns what to send a listener next, or none if their session has been replaced.
 pub fn Gathering.deliver(edit self, session: Session, now: MonotonicTime) -> Update? {
-  spec limit = (old @members).at(session.name).allowance.remaining(listening_pace, now)
   spec from = (old self).next_for(session.name)
   spec was_live = (old self).counts_as_live(session.name)
 
@@ -578,8 +577,14 @@ pub fn Gathering.deliver(edit self, session: Session, now: MonotonicTime) -> Upd
 
   // Nobody is sent their own voice, or more than they can take.
   claim if result is some(latest) {
-    latest.frames.size <= max(limit, 0)
+    (latest.frames.is_empty() or @members.at(session.name).busy_until - now <= 1s)
       and every sent in latest.frames { not sent.frame.is_from(session.name) }
+  }
+
+  // **Pace.** Each frame keeps its listener busy for as long as it takes to play.
+  claim if result is some(latest) and not (old @members).at(session.name).is_away {
+    @members.at(session.name).busy_until
+      == max((old @members).at(session.name).busy_until, now) + 20ms * latest.frames.size
   }
 
   // **Someone who's away is sent no frame,** and keeps their place.
@@ -589,9 +594,9 @@ pub fn Gathering.deliver(edit self, session: Session, now: MonotonicTime) -> Upd
 
   // **Nothing is held back** from anyone else, unless they've been sent all that they can take. If
   // they're behind, the newest 100 ms of a pause that's still going on may wait.
-  claim if result is some(latest)
+  claim if result is not none
       and not (old @members).at(session.name).is_away
-      and latest.frames.size < limit
+      and @members.at(session.name).busy_until - now <= 1s - 20ms
       and @members.at(session.name).place.unconfirmed.size < 50 {
     every number in @next_for(session.name)..@recorded.size() {
       not was_live and @recorded.frame(number).is_pause() and number >= @recorded.size() - 5
@@ -661,11 +666,9 @@ pub fn Gathering.deliver(edit self, session: Session, now: MonotonicTime) -> Upd
 
 // Moves a member on as far as their pace allows, and returns the numbers of the frames to send.
 fn Member.advance(edit self, recorded: Recording, name: Str, now: MonotonicTime) -> List<Size> {
-  numbers = @place.advance(recorded, name, limit: @allowance.remaining(listening_pace, now))
-  for _ in numbers {
-    :allowed = @allowance.try_take(listening_pace, now) else panic("the limit was exceeded")
-  }
-
+  start = max(@busy_until, now)
+  numbers = @place.advance(recorded, name, allowance: max_lead - (start - now))
+  @busy_until = start + place.playing_time(numbers)
   numbers
 }
 

@@ -3,8 +3,9 @@
 // A frame that has been sent may still be on its way, or waiting to be played. So the place only
 // moves past it when the listener confirms that they've heard it.
 import ./recording { Recording }
+import ./sound { frame_duration }
 
-pub const max_unconfirmed = 50  // 1 s
+const max_unconfirmed = 50
 
 // A listener is live once they're within 0.3 s of the present, and until they trail it by over
 // 1.5 s. The gap between the two keeps a network's jitter from switching them back and forth.
@@ -35,6 +36,8 @@ pub spec fn is_owed(frame: recording.Frame, name: Str) -> Bool {
   }
 }
 
+pub fn playing_time(numbers: [Size]) -> Duration { frame_duration * numbers.size }
+
 pub fn Place.at_start() -> Place {
   claim result.next == 0 and result.unconfirmed.is_empty()
 
@@ -61,8 +64,9 @@ pub fn Place.is_live(self, recorded: Recording, name: Str) -> Bool {
   @lag(recorded, name) <= if @has_caught_up { max_live_lag } else { caught_up_lag }
 }
 
-// Moves on through the recording, and returns the numbers of up to `limit` frames to send.
-pub fn Place.advance(edit self, recorded: Recording, name: Str, limit: Int) -> List<Size> {
+// Moves on through the recording, and returns the numbers of the frames to send, which take at most
+// `allowance` to play.
+pub fn Place.advance(edit self, recorded: Recording, name: Str, allowance: Duration) -> List<Size> {
   // **Once and in order.**
   claim is_rising(result) and @next >= old @next
   claim every number in result { old @next <= number < @next and number < recorded.size() }
@@ -75,13 +79,13 @@ pub fn Place.advance(edit self, recorded: Recording, name: Str, limit: Int) -> L
 
   // Nor is one held back, unless the listener has been sent all that they can take. Only a pause
   // that's still going on may wait, and only for a listener who is behind.
-  claim if result.size < limit and @unconfirmed.size < max_unconfirmed {
+  claim if playing_time(result) + 20ms <= allowance and @unconfirmed.size < max_unconfirmed {
     every number in @next..recorded.size() {
       recorded.frame(number).is_pause() and not (old self).is_live(recorded, name)
     }
   }
 
-  claim result.size <= max(limit, 0)
+  claim result.is_empty() or playing_time(result) <= allowance
   claim every number in result { not recorded.frame(number).is_from(name) }
   claim @has_caught_up
     == ((old self).is_live(recorded, name) or recorded.count_of_others(@position(), name) <= 15)
@@ -99,36 +103,46 @@ pub fn Place.advance(edit self, recorded: Recording, name: Str, limit: Int) -> L
     }
   }
 
-  claim if result.size < limit and @unconfirmed.size < max_unconfirmed {
+  claim if playing_time(result) + 20ms <= allowance and @unconfirmed.size < max_unconfirmed {
     @next >= recorded.size() - 5
   }
 
   is_live = @is_live(recorded, name)
-  room = min(limit, max_unconfirmed - @unconfirmed.size)
-  var numbers = List<Size>(), next = @next
+  @next = skip_from(recorded, @next, name, is_live)
 
-  // What isn't sent is skipped in one step, since it may be hours long and everyone is waiting.
-  while next < recorded.size() {
-    if recorded.frame(next).is_from(name) {
-      next = recorded.end_of_stretch(next)
-      continue
-    }
+  // Sending a frame doesn't make it heard, so nothing below brings the listener any closer.
+  @has_caught_up = is_live or @lag(recorded, name) <= caught_up_lag
 
-    fate: recording.Fate = if is_live { :kept } else { recorded.fate(next) }
-    match fate {
-      :kept if numbers.size < room => {
-        numbers.push(next)
-        next += 1
-      }
-      :kept | :undecided => break
-      :trimmed => next = recorded.end_of_trim(next)
-    }
+  room = max_unconfirmed - @unconfirmed.size
+  var numbers = List<Size>(), next = @next, time_left = allowance
+  while next < recorded.size() and numbers.size < room {
+    if not is_live and recorded.fate(next) is :undecided { break }
+    if frame_duration > time_left { break }
+    time_left -= frame_duration
+    numbers.push(next)
+    next = skip_from(recorded, next + 1, name, is_live)
   }
 
   @next = next
   @unconfirmed.extend(numbers)
-  @has_caught_up = is_live or @lag(recorded, name) <= caught_up_lag
   numbers
+}
+
+// The first frame from `start` on that's neither the listener's own voice nor trimmed for them.
+// Each of those is skipped in one step, since it may be hours long and everyone is waiting.
+fn skip_from(recorded: Recording, start: Size, name: Str, is_live: Bool) -> Size {
+  var next = start
+  while next < recorded.size() {
+    if recorded.frame(next).is_from(name) {
+      next = recorded.end_of_stretch(next)
+    } else if not is_live and recorded.fate(next) is :trimmed {
+      next = recorded.end_of_trim(next)
+    } else {
+      break
+    }
+  }
+
+  next
 }
 
 // Notes that the listener has heard frame `last_heard`, and those that were sent before it. Returns

@@ -7,39 +7,45 @@ fn numbers(from: Size, to: Size) -> List<Size> {
 test "a latecomer starts at the beginning, and skips the middle of a pause" {
   recorded = recording_of("SS" + ".".repeat(100) + "S")
   var place = Place.at_start()
-  expect place.advance(recorded, "ann", 50) == numbers(0, 12) + numbers(97, 103)
+  expect place.advance(recorded, "ann", 1s) == numbers(0, 12) + numbers(97, 103)
 }
 
 test "a listener is live only once they've heard what was sent" {
   recorded = recording_of("S".repeat(40))
   var place = Place.at_start()
-  expect place.advance(recorded, "ann", 50) == numbers(0, 40)
+  expect place.advance(recorded, "ann", 1s) == numbers(0, 40)
   expect place.confirm(23) and not place.is_live(recorded, "ann")
   expect place.confirm(24) and place.is_live(recorded, "ann")
 }
 
 test "a live listener hears a whole pause, until they trail by over a second and a half" {
   var place = Place.at_start()
-  expect place.advance(recording_of(""), "ann", 50).is_empty()
+  expect place.advance(recording_of(""), "ann", 1s).is_empty()
 
   var slower = copy place
-  expect place.advance(recording_of(".".repeat(75)), "ann", 50) == numbers(0, 50)
-  expect slower.advance(recording_of(".".repeat(76)), "ann", 50) == numbers(0, 10)
+  expect place.advance(recording_of(".".repeat(75)), "ann", 1s) == numbers(0, 50)
+  expect slower.advance(recording_of(".".repeat(76)), "ann", 1s) == numbers(0, 10)
 }
 
 test "only a second of sound is sent ahead, and only what was sent can be confirmed" {
   recorded = recording_of("S".repeat(200))
   var place = Place.at_start()
-  expect place.advance(recorded, "ann", 1000) == numbers(0, 50)
+  expect place.advance(recorded, "ann", 20s) == numbers(0, 50)
   expect not place.confirm(50)
-  expect place.advance(recorded, "ann", 1000).is_empty()
+  expect place.advance(recorded, "ann", 20s).is_empty()
   expect place.confirm(2)
-  expect place.advance(recorded, "ann", 1000) == numbers(50, 53)
+  expect place.advance(recorded, "ann", 20s) == numbers(50, 53)
+}
+
+test "only the frames that fit in the allowance are sent" {
+  (allowance, count) = each((-20ms, 0), (19ms, 0), (20ms, 1), (119ms, 5))
+  var place = Place.at_start()
+  expect place.advance(recording_of("S".repeat(200)), "ann", allowance) == numbers(0, count)
 }
 
 test "nobody is sent their own voice" {
   var place = Place.at_start()
-  expect place.advance(recording_of("SAAS"), "ann", 50) == [0, 3]
+  expect place.advance(recording_of("SAAS"), "ann", 1s) == [0, 3]
 }
 
 table Sound  | symbol: u8 {
@@ -76,7 +82,7 @@ test "each word and marked silence is played once and in order, whatever happens
           recorded.append(frame_of(sound.symbol))
         }
       }
-      :send(count) => player.buffer.append(player.place.advance(recorded, "ann", count))
+      :send(count) => player.buffer.append(player.place.advance(recorded, "ann", 20ms * count))
       :play(count) => player.play(count)
       :lose_connection => {
         player.buffer.clear()
@@ -87,7 +93,7 @@ test "each word and marked silence is played once and in order, whatever happens
 
   loop {
     player.play(player.buffer.size)
-    player.buffer = player.place.advance(recorded, "ann", 50)
+    player.buffer = player.place.advance(recorded, "ann", 1s)
     if player.buffer.is_empty() { break }
   }
 

@@ -6,7 +6,7 @@ import ./floor { Floor }
 import ./place { Place }
 import ./recording { Frame, Recording, Voice }
 import ./refusal { Refusal }
-import ./sound { Level, Samples }
+import ./sound { Level, Samples, Speed, normal_speed }
 import ./timekeeper { Timekeeper }
 import ./update { NumberedFrame, Phase, Standing, Update, View }
 
@@ -20,7 +20,15 @@ const max_speaker_lag = 10s / sound.frame_duration
 // get anyone to the present sooner.
 const max_lead = 1s
 
-pub type Command = heard(Size) | voice(Samples) | away | back | hand | done | lead(Direction)
+pub type Command =
+  | heard(Size)
+  | voice(Samples)
+  | speed(Size)
+  | away
+  | back
+  | hand
+  | done
+  | lead(Direction)
 
 // What only the leader may do.
 pub type Direction = begin | pray | amen | next | end
@@ -33,6 +41,7 @@ type Member {
   busy_until: MonotonicTime,
   place: Place = Place.at_start(),
   is_away: Bool = false,
+  chosen_speed: Speed = normal_speed,  // by their present connection
   session_count: Int = 0,
 }
 
@@ -194,6 +203,7 @@ pub fn Gathering.join(edit self, name: Str, now: MonotonicTime, last_heard: Size
       and result.number == ((old @members).get(name)?.session_count else 0) + 1
       and @is_current(result)
       and not @members.at(name).is_away
+      and @members.at(name).chosen_speed == 100
       and not @members.at(name).place.has_caught_up
       and @turns.has_let_go(old @turns, name)
   }
@@ -213,6 +223,7 @@ pub fn Gathering.join(edit self, name: Str, now: MonotonicTime, last_heard: Size
   member.busy_until -= place.playing_time(member.place.unconfirmed)
   member.place.rewind()
   member.is_away = false
+  member.chosen_speed = normal_speed
   member.session_count += 1
   @turns.withdraw(name)
   Session { name, number: member.session_count }
@@ -248,6 +259,7 @@ pub fn Gathering.run(edit self, session: Session, command: Command, now: Monoton
     match command {
       :heard(number) => succeeds == (number < @next_for(session.name))
       :voice(_) => true  // See below.
+      :speed(percent) => succeeds == (100 <= percent <= 200)
       :away | :back | :done => succeeds
       :hand => fails == (@phase() is :ended)
       :lead(:begin) => succeeds == (session.name == @leader and (old self).phase() is :waiting)
@@ -282,6 +294,12 @@ pub fn Gathering.run(edit self, session: Session, command: Command, now: Monoton
   claim @members.at(session.name).place.has_caught_up
       == (old @members).at(session.name).place.has_caught_up
     and @members.at(session.name).session_count == (old @members).at(session.name).session_count
+
+  // A member's speed is the last one that they asked for.
+  claim @members.at(session.name).chosen_speed == match command {
+    :speed(percent) if succeeds => percent
+    else => (old @members).at(session.name).chosen_speed
+  }
 
   // A frame counts as heard only when its own listener says so, and then stays heard.
   claim @leaves_others_alone(old self, session.name)
@@ -333,6 +351,10 @@ pub fn Gathering.run(edit self, session: Session, command: Command, now: Monoton
   match command {
     :heard(number) => if not @members.at_to_edit(name).place.confirm(number) { fail :not_sent }
     :voice(samples) => @speak(name, samples, now)
+    :speed(percent) => {
+      speed = Speed.of(percent) else fail :bad_speed
+      @members.at_to_edit(name).chosen_speed = speed
+    }
     :away => {
       @members.at_to_edit(name).is_away = true
       @turns.withdraw(name)
@@ -555,6 +577,7 @@ pub fn Gathering.deliver(edit self, session: Session, now: MonotonicTime) -> Upd
   claim (result is none) == not (old self).is_current(session)
   claim @turns == old @turns
     and @members.at(session.name).is_away == (old @members).at(session.name).is_away
+    and @members.at(session.name).chosen_speed == (old @members).at(session.name).chosen_speed
     and @members.at(session.name).session_count == (old @members).at(session.name).session_count
   claim if result is none { identical(self, old self) }
 

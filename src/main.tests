@@ -286,6 +286,27 @@ test "a higher speech level makes a noisy room's hum a pause" {
   })
 }
 
+// ## Choosing a speed
+
+test "a speed is from 100 to 200, and may be chosen at any time" {
+  with_relay(() => {
+    _ = join("lee")
+    _ = join("ann")
+    _ = send("lee", each("", "begin\n", "begin\nend\n"))
+    _ = send("ann", each("", "away\n"))
+    expect not send("ann", "speed 100\nspeed 200\n").contains("refused")
+    expect send("ann", "speed 99\nspeed 201\nspeed 0\n").count("refused bad_speed\n") == 3
+  })
+}
+
+test "a speed that isn't a whole number is a bad line" {
+  with_relay(() => {
+    _ = join("ann")
+    reply = write_bytes("ann", each("speed", "speed fast", "speed 1.5", "speed -150") + "\n", 1s)
+    expect reply.bytes() == "bye bad_line\n" and reply.is_closed()
+  })
+}
+
 // ## Which tokens the relay starts with
 
 // Starts a relay with `list` as its TOKENS, and gives it time to listen or to exit.

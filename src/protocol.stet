@@ -24,15 +24,16 @@ pub data Join { token: Text, last_heard: Size? }
 pub fn parse_join(line: [u8]) -> Join? {
   match (try line.utf8()).words().list() {
     ["join", token] => Join { token, last_heard: none }
-    ["join", token, number] => Join { token, last_heard: try parse_frame_number(number) }
+    ["join", token, number] => Join { token, last_heard: try parse_number(number) }
     else => none
   }
 }
 
 pub fn parse_command(line: [u8]) -> Command? {
   match (try line.utf8()).words().list() {
-    ["heard", number] => :heard(try parse_frame_number(number))
+    ["heard", number] => :heard(try parse_number(number))
     ["voice", samples] => :voice(try Samples.of(try codec.from_base64(samples)))
+    ["speed", percent] => :speed(try parse_number(percent))
     ["away"] => :away
     ["back"] => :back
     ["hand"] => :hand
@@ -42,7 +43,7 @@ pub fn parse_command(line: [u8]) -> Command? {
   }
 }
 
-fn parse_frame_number(word: Str) -> Size? { Size.of(try word.parse_digits(10)) }
+fn parse_number(word: Str) -> Size? { Size.of(try word.parse_digits(10)) }
 
 // ## To a client
 

@@ -1,9 +1,9 @@
 import ./helpers { tone }
 
-test "a frame number is digits alone, and has to be in range" {
-  expect parse_command("heard 0") == :heard(0)
+test "a frame number or a speed is digits alone, and has to be in range" {
+  expect parse_command("heard 0") == :heard(0) and parse_command("speed 0150") == :speed(150)
   number = each("", "-1", "+1", "1.5", "1 2", "9223372036854775807", "99999999999999999999")
-  expect parse_command("heard {number}") is none
+  expect parse_command("heard {number}") is none and parse_command("speed {number}") is none
 }
 
 test "each word is read as its own command" {

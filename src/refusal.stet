@@ -7,5 +7,6 @@ pub type Refusal =
   | not_sent  // the listener confirmed a frame that they haven't reached
   | behind    // the member is away, or still hearing the past
   | not_your_turn
-  | too_fast  // the voice is coming faster than real time
-  | full      // the relay has no memory for more sound
+  | too_fast   // the voice is coming faster than real time
+  | bad_speed  // the speed isn't from 100 to 200
+  | full       // the relay has no memory for more sound

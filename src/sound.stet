@@ -6,6 +6,10 @@ const samples_per_frame = 320  // 16 kHz
 // Signed 16-bit samples in one channel, low byte first.
 pub type Samples = List<u8> where it.size == 2 * samples_per_frame
 
+// How fast a frame is played, as a percentage.
+pub type Speed = Int where 100 <= it <= 200
+pub const normal_speed: Speed = 100
+
 // A loudness, as the root mean square of the samples.
 pub type Level = Int where 1 <= it <= 32_767
 

@@ -9,8 +9,8 @@ test "in a gathering that keeps its rhythm, the estimate is right to within a se
   expect guess.behind_by == 20ms * (10 * sentence.size)
 
   while not listener.is_live(recorded, "ann") {
-    _ = listener.advance(recorded, "ann", 1s)
-    if listener.unconfirmed.first() is some(number) { expect listener.confirm(number) }
+    _ = listener.advance(recorded, "ann", 100, 1s)
+    if listener.unconfirmed.first() is some(sent) { expect listener.confirm(sent.number) }
     recorded.append(frame_of(sentence[recorded.size() % sentence.size]))
     elapsed += 20ms
   }

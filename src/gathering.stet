@@ -3,7 +3,7 @@
 import shared_state { SharedState, Table, Visitor }
 import ./estimate { Estimate }
 import ./floor { Floor }
-import ./place { Place }
+import ./place { Place, SentFrame }
 import ./recording { Frame, Recording, Voice }
 import ./refusal { Refusal }
 import ./sound { Level, Samples, Speed, normal_speed }
@@ -212,8 +212,9 @@ pub fn Gathering.join(edit self, name: Str, now: MonotonicTime, last_heard: Size
   claim if succeeds and (old @members).get(name) is some(earlier) {
     @members.at(name).place.unconfirmed.is_empty()
       and @next_for(name)
-        == (earlier.place.unconfirmed.first_where(sent => sent > (last_heard else -1))
-          else earlier.place.next)
+        == (earlier.place.unconfirmed.first_where(
+          sent => sent.number > (last_heard else -1)
+        )?.number else earlier.place.next)
   }
 
   edit member = @members.get_or_insert(name, Member { busy_until: now })
@@ -303,10 +304,10 @@ pub fn Gathering.run(edit self, session: Session, command: Command, now: Monoton
 
   // A frame counts as heard only when its own listener says so, and then stays heard.
   claim @leaves_others_alone(old self, session.name)
-  claim every sent: Size {
+  claim every sent: SentFrame {
     @members.at(session.name).place.unconfirmed.has(sent)
       == ((old @members).at(session.name).place.unconfirmed.has(sent)
-        and not (succeeds and command is :heard(number) and sent <= number))
+        and not (succeeds and command is :heard(number) and sent.number <= number))
   }
 
   // Only a voice, or the end of a prayer, gives the others more to hear.
@@ -584,7 +585,7 @@ pub fn Gathering.deliver(edit self, session: Session, now: MonotonicTime) -> Upd
   // **Delivery.** The frames are the recording's own, in order, and include all that are owed.
   claim if result is some(latest) {
     from <= @next_for(session.name)
-      and place.is_rising(latest.frames.map(sent => sent.number))
+      and place.is_rising(as_sent(latest.frames))
       and every sent in latest.frames {
         from <= sent.number < @next_for(session.name) and sent.frame == @recorded.frame(sent.number)
       }
@@ -604,10 +605,24 @@ pub fn Gathering.deliver(edit self, session: Session, now: MonotonicTime) -> Upd
       and every sent in latest.frames { not sent.frame.is_from(session.name) }
   }
 
+  // **Speed.** A frame goes at the chosen speed exactly if it isn't marked, and the same update
+  // tells its listener that they're behind.
+  claim if result is some(latest) {
+    every sent in latest.frames {
+      sent.speed
+        == if latest.view.standing is :behind and not sent.frame.is_marked {
+          @members.at(session.name).chosen_speed
+        } else {
+          100
+        }
+    }
+  }
+
   // **Pace.** Each frame keeps its listener busy for as long as it takes to play.
   claim if result is some(latest) and not (old @members).at(session.name).is_away {
     @members.at(session.name).busy_until
-      == max((old @members).at(session.name).busy_until, now) + 20ms * latest.frames.size
+      == max((old @members).at(session.name).busy_until, now)
+        + place.playing_time(as_sent(latest.frames))
   }
 
   // **Someone who's away is sent no frame,** and keeps their place.
@@ -666,7 +681,7 @@ pub fn Gathering.deliver(edit self, session: Session, now: MonotonicTime) -> Upd
   // Sending a frame doesn't make it heard.
   claim if result is some(latest) {
     @members.at(session.name).place.unconfirmed
-      == (old @members).at(session.name).place.unconfirmed + latest.frames.map(sent => sent.number)
+      == (old @members).at(session.name).place.unconfirmed + as_sent(latest.frames)
   }
 
   if not @is_current(session) { return none }
@@ -677,22 +692,36 @@ pub fn Gathering.deliver(edit self, session: Session, now: MonotonicTime) -> Upd
     was_live == (is_live and not member.is_away)
   }
 
-  numbers: List<Size> = if member.is_away {
+  to_send: List<SentFrame> = if member.is_away {
     []
   } else {
     member.advance(@recorded, session.name, now)
   }
 
-  frames = numbers.map(number => NumberedFrame { number, frame: @recorded.frame(number) })
+  frames = to_send.map(sent => NumberedFrame {
+    number: sent.number,
+    speed: sent.speed,
+    frame: @recorded.frame(sent.number),
+  })
+
   Update { view: @view(session.name), catch_up: @catch_up(session.name), frames }
 }
 
-// Moves a member on as far as their pace allows, and returns the numbers of the frames to send.
-fn Member.advance(edit self, recorded: Recording, name: Str, now: MonotonicTime) -> List<Size> {
+spec fn as_sent(frames: [NumberedFrame]) -> [SentFrame] {
+  frames.map(sent => SentFrame { number: sent.number, speed: sent.speed })
+}
+
+// Moves a member on as far as their pace allows, and returns the frames to send.
+fn Member.advance(
+  edit self,
+  recorded: Recording,
+  name: Str,
+  now: MonotonicTime,
+) -> List<SentFrame> {
   start = max(@busy_until, now)
-  numbers = @place.advance(recorded, name, allowance: max_lead - (start - now))
-  @busy_until = start + place.playing_time(numbers)
-  numbers
+  frames = @place.advance(recorded, name, @chosen_speed, allowance: max_lead - (start - now))
+  @busy_until = start + place.playing_time(frames)
+  frames
 }
 
 fn Gathering.view(self, name: Str) -> View {

@@ -3,7 +3,7 @@
 // A frame that has been sent may still be on its way, or waiting to be played. So the place only
 // moves past it when the listener confirms that they've heard it.
 import ./recording { Recording }
-import ./sound { frame_duration }
+import ./sound { Speed, normal_speed }
 
 const max_unconfirmed = 50
 
@@ -12,19 +12,27 @@ const max_unconfirmed = 50
 const caught_up_lag = 15
 const max_live_lag = 75
 
+// A frame's speed is fixed when it's sent.
+pub data SentFrame { number: Size, speed: Speed }
+
 pub type Place {
-  pub readonly next: Size = 0,                // the first frame that hasn't been sent or skipped
-  pub readonly unconfirmed: List<Size> = [],  // the frames that have been sent but not yet heard
+  pub readonly next: Size = 0,  // the first frame that hasn't been sent or skipped
+  // the frames that have been sent but not yet heard
+  pub readonly unconfirmed: List<SentFrame> = [],
   pub readonly has_caught_up: Bool = false,
 }
   claim is_rising(@unconfirmed)
-  claim every number in @unconfirmed { number < @next }
+  claim every sent in @unconfirmed { sent.number < @next }
   claim @unconfirmed.size <= 50
 
-pub spec fn is_rising(numbers: [Size]) -> Bool {
-  every later in 0..numbers.size {
-    every earlier in 0..later { numbers[earlier] < numbers[later] }
+pub spec fn is_rising(frames: [SentFrame]) -> Bool {
+  every later in 0..frames.size {
+    every earlier in 0..later { frames[earlier].number < frames[later].number }
   }
+}
+
+spec fn includes(frames: [SentFrame], number: Int) -> Bool {
+  frames.any(sent => sent.number == number)
 }
 
 // Whether a listener has to be sent this frame, because it holds speech or is marked for prayer.
@@ -36,7 +44,9 @@ pub spec fn is_owed(frame: recording.Frame, name: Str) -> Bool {
   }
 }
 
-pub fn playing_time(numbers: [Size]) -> Duration { frame_duration * numbers.size }
+pub fn playing_time(frames: [SentFrame]) -> Duration {
+  1us * frames.sum(sent => sound.time_at(sent.speed).micros())
+}
 
 pub fn Place.at_start() -> Place {
   claim result.next == 0 and result.unconfirmed.is_empty()
@@ -46,10 +56,10 @@ pub fn Place.at_start() -> Place {
 
 // The first frame that the listener may have yet to hear.
 pub fn Place.position(self) -> Size {
-  claim result == @next or @unconfirmed.has(result)
-  claim every number in @unconfirmed { result <= number }
+  claim result == @next or includes(@unconfirmed, result)
+  claim every sent in @unconfirmed { result <= sent.number }
 
-  @unconfirmed.first() else @next
+  @unconfirmed.first()?.number else @next
 }
 
 // How many frames the listener is behind. Their own voice never counts, since they aren't sent it.
@@ -64,17 +74,26 @@ pub fn Place.is_live(self, recorded: Recording, name: Str) -> Bool {
   @lag(recorded, name) <= if @has_caught_up { max_live_lag } else { caught_up_lag }
 }
 
-// Moves on through the recording, and returns the numbers of the frames to send, which take at most
+// Moves on through the recording, and returns the frames to send, which take at most
 // `allowance` to play.
-pub fn Place.advance(edit self, recorded: Recording, name: Str, allowance: Duration) -> List<Size> {
+pub fn Place.advance(
+  edit self,
+  recorded: Recording,
+  name: Str,
+  chosen: Speed,
+  allowance: Duration,
+) -> List<SentFrame> {
   // **Once and in order.**
   claim is_rising(result) and @next >= old @next
-  claim every number in result { old @next <= number < @next and number < recorded.size() }
+  claim every sent in result {
+    old @next <= sent.number < @next and sent.number < recorded.size()
+  }
+
   claim @unconfirmed == old @unconfirmed + result
 
   // **No word and no marked silence is skipped.**
   claim every number in old @next..@next {
-    if is_owed(recorded.frame(number), name) { result.has(number) }
+    if is_owed(recorded.frame(number), name) { includes(result, number) }
   }
 
   // Nor is one held back, unless the listener has been sent all that they can take. Only a pause
@@ -86,25 +105,32 @@ pub fn Place.advance(edit self, recorded: Recording, name: Str, allowance: Durat
   }
 
   claim result.is_empty() or playing_time(result) <= allowance
-  claim every number in result { not recorded.frame(number).is_from(name) }
+  claim every sent in result { not recorded.frame(sent.number).is_from(name) }
   claim @has_caught_up
     == ((old self).is_live(recorded, name) or recorded.count_of_others(@position(), name) <= 15)
 
   // **Nothing is trimmed for a live listener.**
   claim if (old self).is_live(recorded, name) {
-    every number in old @next..@next { result.has(number) or recorded.frame(number).is_from(name) }
+    every number in old @next..@next {
+      includes(result, number) or recorded.frame(number).is_from(name)
+    }
   }
 
   // For any other, just the middle of each long pause is, and at most the newest 100 ms wait.
   claim if not (old self).is_live(recorded, name) {
     every number in old @next..@next {
-      result.has(number)
+      includes(result, number)
         == not (recorded.frame(number).is_from(name) or recorded.is_deep_in_pause(number))
     }
   }
 
   claim if playing_time(result) + 20ms <= allowance and @unconfirmed.size < max_unconfirmed {
     @next >= recorded.size() - 5
+  }
+
+  // **Only a listener who is still behind is hurried,** and never through a prayer.
+  claim every sent in result {
+    sent.speed == if @has_caught_up or recorded.frame(sent.number).is_marked { 100 } else { chosen }
   }
 
   is_live = @is_live(recorded, name)
@@ -114,18 +140,19 @@ pub fn Place.advance(edit self, recorded: Recording, name: Str, allowance: Durat
   @has_caught_up = is_live or @lag(recorded, name) <= caught_up_lag
 
   room = max_unconfirmed - @unconfirmed.size
-  var numbers = List<Size>(), next = @next, time_left = allowance
-  while next < recorded.size() and numbers.size < room {
+  var frames = List<SentFrame>(), next = @next, time_left = allowance
+  while next < recorded.size() and frames.size < room {
     if not is_live and recorded.fate(next) is :undecided { break }
-    if frame_duration > time_left { break }
-    time_left -= frame_duration
-    numbers.push(next)
+    speed = if @has_caught_up or recorded.frame(next).is_marked { normal_speed } else { chosen }
+    if sound.time_at(speed) > time_left { break }
+    time_left -= sound.time_at(speed)
+    frames.push(SentFrame { number: next, speed })
     next = skip_from(recorded, next + 1, name, is_live)
   }
 
   @next = next
-  @unconfirmed.extend(numbers)
-  numbers
+  @unconfirmed.extend(frames)
+  frames
 }
 
 // The first frame from `start` on that's neither the listener's own voice nor trimmed for them.
@@ -150,13 +177,13 @@ fn skip_from(recorded: Recording, start: Size, name: Str, is_live: Bool) -> Size
 pub fn Place.confirm(edit self, last_heard: Size) -> Bool {
   claim result == (last_heard < old @next)
   claim @next == old @next and @position() >= old @position()
-  claim every number: Size {
-    @unconfirmed.has(number)
-      == ((old @unconfirmed).has(number) and (number > last_heard or not result))
+  claim every sent: SentFrame {
+    @unconfirmed.has(sent)
+      == ((old @unconfirmed).has(sent) and (sent.number > last_heard or not result))
   }
 
   if last_heard >= @next { return false }
-  @unconfirmed.retain(number => number > last_heard)
+  @unconfirmed.retain(sent => sent.number > last_heard)
   true
 }
 

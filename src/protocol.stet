@@ -80,7 +80,7 @@ fn estimate_line(guess: Estimate) -> Text {
 fn whole_seconds(duration: Duration) -> Int { duration.round_up(1s).seconds() }
 
 fn frame_line(numbered: NumberedFrame) -> Text {
-  NumberedFrame { number, frame } = numbered
+  NumberedFrame { number, frame, .. } = numbered
   kind = if frame.holds_speech() { "speech" } else if frame.is_marked { "prayer" } else { "pause" }
   voice = frame.voice else return "frame {number} {kind}\n"
   "frame {number} {kind} {voice.speaker} {codec.base64(voice.samples.value)}\n"

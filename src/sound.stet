@@ -10,6 +10,15 @@ pub type Samples = List<u8> where it.size == 2 * samples_per_frame
 pub type Speed = Int where 100 <= it <= 200
 pub const normal_speed: Speed = 100
 
+// How long a frame takes to play. It's rounded up to the microsecond, so that the rounding never
+// gets anyone ahead. Over four hours it takes at most 0.72 s from the second that they're sent
+// ahead.
+pub fn time_at(speed: Speed) -> Duration {
+  claim speed * (result.micros() - 1) < 100 * 20_000 <= speed * result.micros()
+
+  1us * (frame_duration.micros() * normal_speed).ceil_div(speed)
+}
+
 // A loudness, as the root mean square of the samples.
 pub type Level = Int where 1 <= it <= 32_767
 

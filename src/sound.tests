@@ -16,3 +16,7 @@ test "a word that starts in a frame's last sample counts" {
   bytes.put_le16(5000)
   expect holds_speech(bytes, default_speech_level)
 }
+
+test "a frame takes 20 ms at 100, and less in proportion at a higher speed" {
+  expect time_at(100) == 20ms and time_at(150) == 13_334us and time_at(200) == 10ms
+}

@@ -1,6 +1,7 @@
 // What the relay tells a listener.
 import ./estimate { Estimate }
 import ./recording { Frame }
+import ./sound { Speed }
 
 pub type Phase = waiting | open | ended
 
@@ -16,7 +17,7 @@ pub data View {
   has_hand_up: Bool,
 }
 
-pub data NumberedFrame { number: Size, frame: Frame }
+pub data NumberedFrame { number: Size, speed: Speed, frame: Frame }
 
 pub data Update {
   view: View,

@@ -299,6 +299,26 @@ test "a speed is from 100 to 200, and may be chosen at any time" {
   })
 }
 
+test "a latecomer is told their speed just before a frame, and a new connection is back at 100" {
+  with_relay(() => {
+    begin()
+    _ = send("lee", "pray\n")
+    wait(1s)
+    _ = send("lee", "amen\n" + voice_line(1000).repeat(50))
+
+    var lines = join("ann") + send("ann", "speed 150\n")
+    for _ in 0..3 {
+      last = frame_numbers(lines).last() else panic("no frame was sent")
+      lines.add(send("ann", "heard {last}\n"))
+    }
+
+    expect lines.count("play ") == 1 and lines.contains("play 150\nframe ")
+
+    replay = send("tablet", "join secret-token-of-ann\n")
+    expect replay.contains(" speech lee ") and not replay.contains("play ")
+  })
+}
+
 test "a speed that isn't a whole number is a bad line" {
   with_relay(() => {
     _ = join("ann")

@@ -3,7 +3,7 @@ import codec
 import ./estimate { Estimate }
 import ./gathering { Command, Direction }
 import ./refusal { Refusal }
-import ./sound { Samples }
+import ./sound { Samples, Speed }
 import ./update { NumberedFrame, Update, View }
 
 // A name is sent as one word of a line.
@@ -50,10 +50,16 @@ fn parse_number(word: Str) -> Size? { Size.of(try word.parse_digits(10)) }
 pub fn refusal_line(reason: Refusal) -> Text { "refused {reason.name}\n" }
 
 // Returns what has changed since the listener was `told`, then any estimate, and then the frames.
-pub fn update_lines(latest: Update, told: View?) -> Text {
+// `last_speed` is that of the last frame on this connection.
+pub fn update_lines(latest: Update, told: View?, edit last_speed: Speed) -> Text {
   var lines = if told == latest.view { "" } else { changed_lines(latest.view, told) }
   if latest.catch_up is some(guess) { lines.add(estimate_line(guess)) }
-  for numbered in latest.frames { lines.add(frame_line(numbered)) }
+  for numbered in latest.frames {
+    if numbered.speed != last_speed { lines.add("play {numbered.speed}\n") }
+    last_speed = numbered.speed
+    lines.add(frame_line(numbered))
+  }
+
   lines
 }
 

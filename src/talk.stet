@@ -9,7 +9,7 @@ import server/listener
 import ./gathering { Command, Gathering, Session }
 import ./protocol
 import ./refusal { Refusal }
-import ./sound { frame_duration }
+import ./sound { Speed, frame_duration, normal_speed }
 import ./update { View }
 
 const max_line_size = 1024
@@ -126,6 +126,7 @@ fn run(session: Session, command: Command) fails Refusal {
 // What one connection has been sent.
 type Feed {
   told: View? = none,
+  last_speed: Speed = normal_speed,
   last_tick: u32? = none,
   next_estimate_at: MonotonicTime = MonotonicTime.distant_past(),
 }
@@ -144,7 +145,7 @@ fn Feed.next_lines(edit self, session: Session) -> Text? {
     @next_estimate_at = now + estimate_interval
   }
 
-  lines = protocol.update_lines(latest, @told)
+  lines = protocol.update_lines(latest, @told, edit @last_speed)
   @told = latest.view
   @last_tick = Ticks.current()
   lines

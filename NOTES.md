@@ -30,6 +30,7 @@ None.
 - Frames go out fast enough to be played at their speeds without a gap, and at most one second of playing time ahead of that. Those that are lost with a connection don't count twice.
 - How far behind someone is counts 20 ms for each frame, at any speed. One member's speed changes nothing for another.
 - The estimate counts the frames that have been sent at the speeds that they went at, marked ones at their full length, and the rest at the chosen speed. It assumes that the gathering will go on pausing and praying as it has for the last ten minutes. It's `unknown` if that wouldn't catch the listener up within the gathering's four hours. After the end, it's the time that's left to listen.
+- The estimate is the time to reach the present, and `you live` comes 0.3 s short of that. At 110 with no pauses, that's 3 s sooner.
 - Each change of speed while behind gets an estimate of its own, and the five seconds until the next one start again.
 - A gathering ends by itself after four hours, or sooner if memory runs out, even during a prayer. Once it has ended it can't begin again, but any member may still hear it until the relay stops.
 - A member has one connection at a time, and a new one replaces the old. Once they've joined, it may stay silent for any length of time.

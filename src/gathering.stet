@@ -737,7 +737,8 @@ fn Gathering.view(self, name: Str) -> View {
 fn Gathering.catch_up(self, name: Str) -> Estimate? {
   if @standing(name) is not :behind { return none }
   frames_left = if @phase() is :ended { 0 } else { max_frames - @recorded.size() }
-  estimate.catching_up(@members.at(name).place, @recorded, name, frames_left)
+  member = @members.at(name)
+  estimate.catching_up(member.place, @recorded, name, member.chosen_speed, frames_left)
 }
 
 fn Gathering.standing(self, name: Str) -> Standing {

@@ -503,14 +503,28 @@ fn Call.check_standing(self, name: Str) {
   if @view(name).phase is not :ended { return }
 
   unsent = @frames_of_others(name, listener.next)
-    .count(number => @state.recorded.fate(number) is not :trimmed)
-  expect guess.time_needed == 20ms * (listener.unconfirmed.size + unsent)
+    .filter(number => @state.recorded.fate(number) is not :trimmed)
+  chosen = @state.members.at(name).chosen_speed
+  speeds = listener.unconfirmed.map(sent => Int(sent.speed))
+    + unsent.map(number => if @state.recorded.frame(number).is_marked { 100 } else { Int(chosen) })
+
+  // Only a frame that's faster than 100 can be rounded, and by less than a microsecond.
+  time_left = 1us * speeds.sum(speed => 20_000 * 100 / speed)
+  rounding = 1us * speeds.count(speed => speed > 100)
+  expect guess.time_needed is some(needed) and (needed - time_left).abs() <= rounding
 }
 
 type Gap = Int where 0 <= it <= 40
 
 // Some time passes, and then a burst of the speaker's voice arrives.
-data Phrase { is_playing: Bool, is_praying: Bool, gap: Gap, frames: Frames, is_loud: Bool }
+data Phrase {
+  speed: Speed,
+  is_playing: Bool,
+  is_praying: Bool,
+  gap: Gap,
+  frames: Frames,
+  is_loud: Bool,
+}
 
 test "how far behind a member is leaves out their own voice, and nothing else" (
   turns: List<(Person, List<Phrase>)>,
@@ -522,6 +536,7 @@ test "how far behind a member is leaves out their own voice, and nothing else" (
     for phrase in phrases {
       call.devices[person.name].is_playing = phrase.is_playing
       call.run("lee", :lead(if phrase.is_praying { :pray } else { :amen }))
+      call.run(person.name, :speed(phrase.speed))
       call.pass(phrase.gap)
       was_behind = call.view(person.name).standing is :behind
       refusals = call.burst(person.name, phrase.frames, if phrase.is_loud { 1000 } else { 5 })
@@ -535,6 +550,8 @@ test "how far behind a member is leaves out their own voice, and nothing else" (
   for name in call.devices.keys() {
     call.check_standing(name)
     call.join(name)
+    call.check_standing(name)
+    call.run(name, :speed(170))
     call.check_standing(name)
   }
 }

@@ -42,11 +42,13 @@ pub fn Frame.is_pause(self) -> Bool {
 // The frames `start..end`, which all have the same speaker, or all have none.
 pub data Stretch { start: Size, end: Size }
 
+// The two counts are narrow because `growth_per_entry` was measured with an entry of this size.
 type Entry {
   frame: Frame,
   stretch_start: Size,  // where the stretch that this frame belongs to began
   pause_length: Size,   // how many frames in a row have been a pause, up to and including this one
-  trimmed_count: Size,  // how many frames were known to be trimmed once this one was added
+  trimmed_count: u32,   // how many frames were known to be trimmed once this one was added
+  marked_count: u32,    // how many frames are marked, up to and including this one
 }
 
 pub type Recording {
@@ -113,8 +115,9 @@ pub fn Recording.append(edit self, take frame: Frame) {
 
   pause_before: Size = @entries.get(@size() - 1)?.pause_length else 0
   pause_length: Size = if frame.is_pause() { pause_before + 1 } else { 0 }
-  trimmed_before: Size = @entries.get(@size() - 1)?.trimmed_count else 0
-  trimmed_count = trimmed_before + Int(pause_length > kept_at_start + kept_at_end)
+  trimmed_before: u32 = @entries.get(@size() - 1)?.trimmed_count else 0
+  trimmed_count = trimmed_before + u32(pause_length > kept_at_start + kept_at_end)
+  marked_count = @marked_before(@size()) + u32(frame.is_marked)
   number = @size()
   stretch_start = match @entries.get(number - 1) {
     some(previous) if previous.frame.has_same_speaker(frame) => previous.stretch_start
@@ -123,7 +126,7 @@ pub fn Recording.append(edit self, take frame: Frame) {
 
   if frame.holds_speech() { @speech_end = number + 1 }
   if frame.voice is some(voice) { @voice_ends.put(voice.speaker, number + 1) }
-  @entries.put(number, Entry { frame, stretch_start, pause_length, trimmed_count })
+  @entries.put(number, Entry { frame, stretch_start, pause_length, trimmed_count, marked_count })
 }
 
 // The stretches of a member's own voice from frame `start` on, newest first. There are few to look
@@ -223,3 +226,10 @@ pub fn Recording.trimmed_from(self, start: Size) -> Int {
   deciding = @entries.get(start - 1 + kept_at_end) else return 0
   @entries.at(@size() - 1).trimmed_count - deciding.trimmed_count
 }
+
+// How many frames are marked, from frame `start` on.
+pub fn Recording.marked_from(self, start: Size) -> Int {
+  @marked_before(@size()) - @marked_before(start)
+}
+
+fn Recording.marked_before(self, end: Size) -> u32 { @entries.get(end - 1)?.marked_count else 0 }

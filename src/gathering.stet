@@ -731,6 +731,7 @@ fn Gathering.view(self, name: Str) -> View {
     standing: @standing(name),
     speaker: @turns.speaker,
     has_hand_up: @turns.hands.has(name),
+    chosen_speed: @members.at(name).chosen_speed,
   }
 }
 

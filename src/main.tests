@@ -319,6 +319,17 @@ test "a latecomer is told their speed just before a frame, and a new connection 
   })
 }
 
+test "each change of speed gets an estimate at once, even if several arrive together" {
+  with_relay(() => {
+    begin()
+    _ = send("lee", voice_line(1000).repeat(100))
+    _ = send("lee", "end\n")
+    expect join("ann").contains("catch_up 3 3\n")
+    lines = send("ann", "speed 200\nspeed 200\nspeed 99\nspeed 100\n")
+    expect lines == "catch_up 3 2\nrefused bad_speed\ncatch_up 3 3\n"
+  })
+}
+
 test "a speed that isn't a whole number is a bad line" {
   with_relay(() => {
     _ = join("ann")

@@ -115,6 +115,9 @@ fn converse(edit connection: listener.Connection, session: Session) {
     line = connection.read_line_or(max_line_size, ticked, () => feed.is_due()) else continue
     command = protocol.parse_command(line) else return connection.send("bye bad_line\n")
     run(session, command) catch reason { connection.send(protocol.refusal_line(reason)) }
+
+    // This doesn't wait for a tick, so each of several speeds in a row gets its own estimate.
+    if command is :speed(_) { feed.last_tick = none }
   }
 }
 
@@ -138,8 +141,11 @@ fn Feed.next_lines(edit self, session: Session) -> Text? {
   now = Clock.monotonic()
   var latest = try shared_state.change(Shared, (state, _) => state.deliver(session, now))
 
-  // A listener gets an estimate as soon as they fall behind, and after that only now and then.
-  if @told?.standing == latest.view.standing and now < @next_estimate_at {
+  // A listener gets an estimate as soon as they fall behind or change their speed, and otherwise
+  // only now and then.
+  if @told?.standing == latest.view.standing
+      and @told?.chosen_speed == latest.view.chosen_speed
+      and now < @next_estimate_at {
     latest.catch_up = none
   } else {
     @next_estimate_at = now + estimate_interval

@@ -15,6 +15,7 @@ pub data View {
   standing: Standing,
   speaker: Text?,
   has_hand_up: Bool,
+  chosen_speed: Speed,
 }
 
 pub data NumberedFrame { number: Size, speed: Speed, frame: Frame }

@@ -1,5 +1,6 @@
 // Holds a short gathering on the built relay, over real sockets and in real time. The leader
 // speaks, pauses, marks a silence and speaks again, while a hundred members join one after another.
+// A third of them ask for a higher speed.
 import codec
 import net
 import tasks
@@ -10,8 +11,13 @@ const member_count = 100
 const frames_per_sentence = 100
 const prayer_frames = 50
 
-// The numbers of the frames that a member played.
-data Heard { speech: List<Int> = [], prayer: List<Int> = [], pause: List<Int> = [] }
+// The numbers of the frames that a member played, and how many of them went faster than 100.
+data Heard {
+  speech: List<Int> = [],
+  prayer: List<Int> = [],
+  pause: List<Int> = [],
+  hurried_count: Int = 0,
+}
 
 // Reads one of the leader's lines, and confirms it at once if it's a frame.
 fn read_and_confirm(edit connection: Connection) -> Text {
@@ -53,12 +59,19 @@ fn lead(edit connection: Connection) {
   wait_for(edit connection, "you finished")
 }
 
-fn listen(edit connection: Connection) -> Heard {
-  var heard = Heard {}, previous = -1
+fn listen(edit connection: Connection, chosen_speed: Int) -> Heard {
+  if chosen_speed != 100 { connection.send("speed {chosen_speed}\n") }
+  var heard = Heard {}, previous = -1, speed = 100
   loop {
     line = read_line(edit connection)
     if line == "you finished" { return heard }
+    if line.strip_prefix("play ")?.to_int() is some(told) { speed = told }
     (number, kind) = parse_frame(line) else continue
+    if speed != 100 {
+      if speed != chosen_speed or kind == "prayer" { panic("a frame came at the wrong speed") }
+      heard.hurried_count += 1
+    }
+
     if number <= previous { panic("a frame came twice, or out of order") }
     previous = number
     match kind {
@@ -67,7 +80,7 @@ fn listen(edit connection: Connection) -> Heard {
       else => heard.pause.push(number)
     }
 
-    _ = tasks.sleep(20ms)
+    _ = tasks.sleep(20ms * 100 / speed)
     connection.send("heard {number}\n")
     connection.flush()
   }
@@ -83,7 +96,8 @@ fn hold_gathering(port: net.Port, names: [Text]) {
     () => with_connection(port, "leader", connection => lead(edit connection)),
     () => tasks.map_index(member_count, index => {
       _ = tasks.sleep(60ms * index)
-      with_connection(port, names[index], connection => listen(edit connection))
+      speed = if index % 3 == 1 { 100 + index } else { 100 }
+      with_connection(port, names[index], connection => listen(edit connection, speed))
     }),
   )
 
@@ -95,4 +109,5 @@ fn hold_gathering(port: net.Port, names: [Text]) {
   }
 
   if members[member_count - 1].pause.size >= earliest.pause.size { panic("no pause was trimmed") }
+  if members.all(heard => heard.hurried_count == 0) { panic("nobody listened faster") }
 }

@@ -1,0 +1,415 @@
+// These tests exchange the protocol's lines with no network in between, so they can tell to the
+// frame when each line comes.
+import codec
+import ./helpers { tone }
+
+with Shared = gathering.share(Gathering.new("lee", 100))
+
+// A frame as its client got it.
+data Arrival {
+  number: Int,
+  is_word: Bool,
+  is_marked: Bool,
+  speed: Int,
+  at: MonotonicTime,
+  played_at: MonotonicTime,  // when the client has finished with it
+}
+
+// A frame of Lee's speech.
+data Word { samples: Text, is_marked: Bool }
+
+// One connection. It plays each frame at the speed that it's told, unless it's hasty and confirms
+// them as they arrive.
+type Client {
+  session: Session,
+  feed: Feed = Feed {},
+  is_hasty: Bool = false,
+  confirm_interval: Duration = 0s,
+  confirmed_at: MonotonicTime = MonotonicTime.distant_past(),
+  asked_speed: Int = 100,
+  told_speed: Int = 100,
+  standing: Text = "",
+  notices: List<Text> = [],  // every line but the frames
+  frames: List<Arrival> = [],
+  played_count: Size = 0,
+  word_count: Size = 0,
+}
+
+// Whatever else a test looks at, this checks each frame's words and speed against the rules.
+fn Client.receive(edit self, text: Str, words: [Word]) {
+  lines = text.lines()
+  for index, line in lines {
+    if not line.starts_with("frame ") { @notices.push(line) }
+    match line.words().list() {
+      ["you", standing] => @standing = standing
+      ["play", percent] => {
+        expect number_in(percent) != @told_speed and lines[index + 1].starts_with("frame ")
+        @told_speed = number_in(percent)
+      }
+      ["frame", number, "speech", _, samples] => {
+        word = words[@word_count]
+        expect samples == word.samples
+        @word_count += 1
+        @queue(number_in(number), is_word: true, is_marked: word.is_marked)
+      }
+      ["frame", number, kind, ..] => @queue(number_in(number), false, is_marked: kind == "prayer")
+      else => {}
+    }
+  }
+}
+
+fn number_in(word: Str) -> Int { word.to_int() else panic("a number was expected") }
+
+fn Client.queue(edit self, number: Int, is_word: Bool, is_marked: Bool) {
+  expect @told_speed == if @standing == "behind" and not is_marked { @asked_speed } else { 100 }
+  expect @frames.size - @played_count < 50
+
+  at = Clock.monotonic()
+  start = max(at, @frames.last()?.played_at else at)
+  played_at = if @is_hasty { at } else { start + 20ms * 100 / @told_speed }
+  @frames.push(Arrival { number, is_word, is_marked, speed: @told_speed, at, played_at })
+}
+
+fn Client.confirm(edit self) {
+  if Clock.monotonic() - @confirmed_at < @confirm_interval { return }
+  @confirmed_at = Clock.monotonic()
+  while @frames.get(@played_count) is some(frame) and frame.played_at <= Clock.monotonic() {
+    run(@session, :heard(Size(frame.number)))
+    @played_count += 1
+  }
+}
+
+fn Client.plays(self) -> List<Text> { @notices.filter(line => line.starts_with("play ")) }
+
+fn Client.estimates(self) -> List<Text> { @notices.filter(line => line.starts_with("catch_up ")) }
+
+type Room { clients: Map<Text, Client> = Map(), words: List<Word> = [], is_praying: Bool = false }
+
+// Ann joins and steps away. Then Lee begins, and takes the floor.
+fn Room.begin() -> Room {
+  var room = Room {}
+  room.join("lee")
+  room.join("ann")
+  room.send("ann", "away")
+  room.send("lee", "begin")
+  room.send("lee", "hand")
+  tick()
+  room
+}
+
+// A member who has been here before keeps the frames that they've played, and drops the rest.
+fn Room.join(edit self, name: Str) {
+  var client = Client {
+    session: shared_state.change(Shared, (state, _) => state.join(name, Clock.monotonic())),
+  }
+
+  if @clients.get(name) is some(earlier) {
+    client.is_hasty = earlier.is_hasty
+    client.frames = copy earlier.frames[..earlier.played_count]
+    client.played_count = earlier.played_count
+    client.word_count = client.frames.count(frame => frame.is_word)
+  }
+
+  @clients[name] = client
+  @deliver(name)
+}
+
+fn Room.deliver(edit self, name: Str) {
+  edit client = @clients[name]
+  client.confirm()
+  lines = client.feed.next_lines(client.session) else panic("the session is current")
+  client.receive(lines, @words)
+  client.confirm()
+}
+
+fn Room.send(edit self, name: Str, line: Str) {
+  command = protocol.parse_command(line) else panic("the line is a command")
+  run(@clients[name].session, command)
+  if command is :speed(percent) { @clients[name].asked_speed = percent }
+  if command is :lead(:pray | :amen) { @is_praying = command is :lead(:pray) }
+}
+
+fn Room.pass(edit self, time: Duration) {
+  for _ in 0..time / 20ms {
+    _ = tasks.sleep(20ms)
+    tick()
+    for name in @clients.keys() { @deliver(name) }
+  }
+}
+
+// Lee speaks with no pause, and each of his frames has a loudness of its own.
+fn Room.talk(edit self, time: Duration) {
+  for _ in 0..time / 20ms {
+    samples = codec.base64(tone(1000 + @words.size))
+    @words.push(Word { samples, is_marked: @is_praying })
+    @send("lee", "voice {samples}")
+    @pass(20ms)
+  }
+}
+
+// Returns how long it takes for a member to be told `you STANDING`.
+fn Room.time_until(edit self, name: Str, standing: Str, is_lee_talking: Bool = false) -> Duration {
+  start = Clock.monotonic()
+  while @clients[name].standing != standing {
+    if is_lee_talking { @talk(20ms) } else { @pass(20ms) }
+  }
+
+  Clock.monotonic() - start
+}
+
+// ## Speeds
+
+test "a talk takes half as long at 200, and as long as ever for someone who doesn't ask" {
+  var room = Room.begin()
+  room.send("ann", "speed 200")
+  room.talk(20s)
+  room.send("lee", "end")
+  room.send("ann", "back")
+  room.deliver("ann")
+  room.join("bob")
+  expect room.clients["ann"].estimates() == ["catch_up 20 10"]
+  expect room.clients["bob"].estimates() == ["catch_up 20 20"]
+
+  expect room.time_until("ann", "finished") == 10s
+  expect room.clients["ann"].word_count == 1000 and room.clients["ann"].plays() == ["play 200"]
+  expect room.time_until("bob", "finished") == 10s
+  expect room.clients["bob"].word_count == 1000 and room.clients["bob"].plays().is_empty()
+}
+
+// Lee speaks for 4 s, prays aloud for 2 s and silently for 4 s, speaks for 4 s, and ends.
+fn Room.after_a_prayer() -> Room {
+  var room = Room.begin()
+  room.send("ann", "speed 200")
+  room.talk(4s)
+  room.send("lee", "pray")
+  room.talk(2s)
+  room.pass(4s)
+  room.send("lee", "amen")
+  room.talk(4s)
+  room.send("lee", "end")
+  room
+}
+
+test "a prayer goes at 100, whether it's spoken or silent" {
+  var room = Room.after_a_prayer()
+  room.send("ann", "back")
+  room.deliver("ann")
+
+  // A prayer's silence runs from the moment that its last word arrives, so there's one frame more.
+  expect room.clients["ann"].estimates() == ["catch_up 15 11"]
+  expect room.time_until("ann", "finished") == 10.02s
+
+  ann = room.clients["ann"]
+  expect ann.plays() == ["play 200", "play 100", "play 200"]
+  prayer = ann.frames.filter(frame => frame.speed == 100)
+  expect prayer.size == 301 and prayer[0].is_word and prayer.all(frame => frame.is_marked)
+}
+
+test "confirming early, reconnecting and changing speed don't hurry a prayer" {
+  var room = Room.after_a_prayer()
+  room.clients["ann"].is_hasty = true
+  while room.clients["ann"].standing != "finished" {
+    room.join("ann")
+    room.send("ann", "speed 100")
+    room.send("ann", "speed 200")
+    room.pass(100ms)
+  }
+
+  prayer = room.clients["ann"].frames.filter(frame => frame.is_marked)
+  expect prayer[prayer.size - 1].at - prayer[0].at >= 4.98s
+}
+
+test "the same frames are trimmed at any speed" {
+  var room = Room.begin()
+  room.send("ann", "speed 200")
+  room.talk(2s)
+  room.pass(5s)
+  room.talk(2s)
+  room.send("lee", "end")
+  room.send("ann", "back")
+  room.join("bob")
+  _ = room.time_until("bob", "finished")
+
+  frames = room.clients["ann"].frames
+  expect frames.map(frame => frame.number) == room.clients["bob"].frames.map(frame => frame.number)
+  expect frames.size == 215 and frames.all(frame => frame.speed == 200)
+}
+
+test "a refused speed changes nothing, and 100 is a speed like any other" {
+  var room = Room.begin()
+  room.talk(10s)
+  room.send("ann", "speed 150")
+  room.send("ann", "back")
+  for percent in [99, 201, 0] {
+    expect room.send("ann", "speed {percent}") fails :bad_speed
+    room.talk(100ms)
+  }
+
+  expect room.clients["ann"].plays() == ["play 150"]
+  room.send("ann", "speed 100")
+  room.talk(20ms)
+  expect room.clients["ann"].plays() == ["play 150", "play 100"]
+}
+
+// ## Changing speed
+
+test "a latecomer catches up with an unbroken talk, and hears its last word before her turn" {
+  var room = Room.begin()
+  room.talk(10s)
+  room.send("ann", "back")
+  room.send("ann", "hand")
+  room.deliver("ann")
+  room.send("ann", "speed 150")
+  room.deliver("ann")
+  expect room.clients["ann"].estimates() == ["catch_up 10 unknown", "catch_up 10 21"]
+  expect 20s <= room.time_until("ann", "live", is_lee_talking: true) <= 21s
+
+  room.talk(5s)
+  expect room.clients["ann"].plays() == ["play 150", "play 100"]
+  room.send("lee", "done")
+  last_word = room.clients["ann"].frames.last_where(frame => frame.is_word)?.played_at
+    else panic("she has been sent words")
+  expect room.clients["ann"].word_count == room.words.size and last_word > Clock.monotonic()
+  while Clock.monotonic() < last_word {
+    expect not room.clients["ann"].notices.has("floor taken ann")
+    room.pass(20ms)
+  }
+
+  room.pass(20ms)
+  expect room.clients["ann"].notices.has("floor taken ann")
+}
+
+// Sends a line of Ann's, and returns the first word of each notice that she gets in the next 100
+// ms.
+fn Room.notices_after(edit self, line: Str) -> List<Text> {
+  earlier = @clients["ann"].notices.size
+  @send("ann", line)
+  @talk(100ms)
+  @clients["ann"].notices[earlier..].map(notice => copy notice.cut(' ').0)
+}
+
+test "a speed lasts as long as its connection, and only a change is answered" {
+  var room = Room.begin()
+  room.talk(1m)
+  room.send("ann", "speed 150")
+  expect room.notices_after("back") == ["you", "catch_up", "play"]
+  expect room.notices_after("speed 120") == ["catch_up", "play"]
+  expect room.notices_after("speed 120").is_empty()
+  expect room.notices_after("away") == ["you"]
+  expect room.notices_after("back") == ["you", "catch_up"]
+  expect room.clients["ann"].plays() == ["play 150", "play 120"]
+
+  room.join("ann")
+  room.talk(3s)
+  expect room.clients["ann"].plays().is_empty()
+  expect room.notices_after("speed 120") == ["catch_up", "play"]
+}
+
+test "a speed that's chosen while live waits until its listener is behind" {
+  var room = Room.begin()
+  room.send("ann", "back")
+  room.talk(1s)
+  expect room.notices_after("speed 200").is_empty()
+  room.pass(2s)
+  room.talk(1s)
+  expect room.clients["ann"].frames.count(frame => not frame.is_word) == 100
+  expect room.clients["ann"].plays().is_empty() and room.clients["ann"].estimates().is_empty()
+
+  room.send("ann", "away")
+  room.talk(10s)
+  expect room.notices_after("back") == ["you", "catch_up", "play"]
+  expect room.clients["ann"].plays() == ["play 200"]
+}
+
+// ## Anything at all
+
+type Frames = Int where 0 <= it <= 80
+
+type Event = talk(Frames) | pause(Frames) | pray | amen | speed(Speed) | away | back | reconnect
+
+type Events = List<Event> where it.size <= 30
+
+// Lee leads, and the rest is what Ann does.
+fn Room.follow(edit self, event: Event) {
+  match event {
+    :talk(frames) => @talk(20ms * frames)
+    :pause(frames) => @pass(20ms * frames)
+    :pray => @send("lee", "pray")
+    :amen => @send("lee", "amen")
+    :speed(percent) => {
+      @send("ann", "speed {percent}")
+      @deliver("ann")
+    }
+    :away => @send("ann", "away")
+    :back => @send("ann", "back")
+    :reconnect => @join("ann")
+  }
+}
+
+test "whatever a client does, it hears every word, and never gains more than a second" (
+  while_away: Events,
+  events: Events,
+  is_hasty: Bool,
+) {
+  set_time_limit(120s)
+  var room = Room.begin()
+  for event in while_away {
+    if event is not :back | :reconnect { room.follow(event) }
+  }
+
+  room.clients["ann"].is_hasty = is_hasty
+  room.send("ann", "back")
+  for event in events { room.follow(event) }
+  room.send("lee", "end")
+  room.send("ann", "back")
+  _ = room.time_until("ann", "finished")
+
+  // This is when a client that played every frame, as soon as it could, would be done with each.
+  ann = room.clients["ann"]
+  var done_at = MonotonicTime.distant_past()
+  for frame in ann.frames {
+    done_at = max(done_at, frame.at) + 20ms * 100 / frame.speed
+    expect done_at - frame.at <= 1s
+  }
+
+  expect ann.word_count == room.words.size
+  expect every at in 1..ann.frames.size { ann.frames[at - 1].number < ann.frames[at].number }
+}
+
+type Changes = List<(Speed, Frames)> where it.size <= 8
+
+test "a client that confirms only every 100 ms never runs out of frames while it's behind" (
+  changes: Changes,
+) {
+  set_time_limit(120s)
+  var room = Room.after_a_prayer()
+  room.clients["ann"].confirm_interval = 100ms
+  room.send("ann", "back")
+  for (percent, frames) in changes {
+    room.follow(:speed(percent))
+    room.pass(20ms * frames)
+  }
+
+  _ = room.time_until("ann", "finished")
+  frames = room.clients["ann"].frames
+  expect every at in 1..frames.size { frames[at].at <= frames[at - 1].played_at }
+}
+
+// What Bob is sent, and when, if he comes late to a gathering in which these things happen.
+fn seen_by_bob(events: [Event]) -> (List<Text>, List<(Int, Duration)>) {
+  with Shared = gathering.share(Gathering.new("lee", 100)) {
+    start = Clock.monotonic()
+    var room = Room.begin()
+    room.talk(2s)
+    room.join("bob")
+    room.send("ann", "back")
+    for event in events { room.follow(event) }
+    bob = room.clients["bob"]
+    (copy bob.notices, bob.frames.map(frame => (frame.number, frame.at - start)))
+  }
+}
+
+test "one member's speed changes nothing for another" (events: Events) {
+  set_time_limit(120s)
+  expect seen_by_bob(events) == seen_by_bob(events.filter(event => event is not :speed(_)))
+}

@@ -217,6 +217,16 @@ pub fn Gathering.join(edit self, name: Str, now: MonotonicTime, last_heard: Size
         )?.number else earlier.place.next)
   }
 
+  // They get back just the time of the frames that were lost.
+  claim if succeeds {
+    @members.at(name).busy_until == match (old @members).get(name) {
+      some(earlier) => earlier.busy_until - place.playing_time(
+        earlier.place.unconfirmed.filter(sent => sent.number > (last_heard else -1))
+      )
+      none => now
+    }
+  }
+
   edit member = @members.get_or_insert(name, Member { busy_until: now })
   if last_heard is some(number) and not member.place.confirm(number) { fail :not_sent }
 
@@ -301,6 +311,9 @@ pub fn Gathering.run(edit self, session: Session, command: Command, now: Monoton
     :speed(percent) if succeeds => percent
     else => (old @members).at(session.name).chosen_speed
   }
+
+  // No command gains a listener any time.
+  claim @members.at(session.name).busy_until == (old @members).at(session.name).busy_until
 
   // A frame counts as heard only when its own listener says so, and then stays heard.
   claim @leaves_others_alone(old self, session.name)
@@ -571,6 +584,8 @@ pub fn Gathering.cut_short(edit self) -> Bool {
 
 // Returns what to send a listener next, or none if their session has been replaced.
 pub fn Gathering.deliver(edit self, session: Session, now: MonotonicTime) -> Update? {
+  spec start = max((old @members).at(session.name).busy_until, now)
+  spec allowance = 1s - (start - now)
   spec from = (old self).next_for(session.name)
   spec was_live = (old self).counts_as_live(session.name)
 
@@ -601,7 +616,7 @@ pub fn Gathering.deliver(edit self, session: Session, now: MonotonicTime) -> Upd
 
   // Nobody is sent their own voice, or more than they can take.
   claim if result is some(latest) {
-    (latest.frames.is_empty() or @members.at(session.name).busy_until - now <= 1s)
+    (latest.frames.is_empty() or place.micros_to_play(as_sent(latest.frames)) <= allowance.micros())
       and every sent in latest.frames { not sent.frame.is_from(session.name) }
   }
 
@@ -620,9 +635,7 @@ pub fn Gathering.deliver(edit self, session: Session, now: MonotonicTime) -> Upd
 
   // **Pace.** Each frame keeps its listener busy for as long as it takes to play.
   claim if result is some(latest) and not (old @members).at(session.name).is_away {
-    @members.at(session.name).busy_until
-      == max((old @members).at(session.name).busy_until, now)
-        + place.playing_time(as_sent(latest.frames))
+    @members.at(session.name).busy_until == start + place.playing_time(as_sent(latest.frames))
   }
 
   // **Someone who's away is sent no frame,** and keeps their place.
@@ -632,9 +645,9 @@ pub fn Gathering.deliver(edit self, session: Session, now: MonotonicTime) -> Upd
 
   // **Nothing is held back** from anyone else, unless they've been sent all that they can take. If
   // they're behind, the newest 100 ms of a pause that's still going on may wait.
-  claim if result is not none
+  claim if result is some(latest)
       and not (old @members).at(session.name).is_away
-      and @members.at(session.name).busy_until - now <= 1s - 20ms
+      and place.micros_to_play(as_sent(latest.frames)) + 20_000 <= allowance.micros()
       and @members.at(session.name).place.unconfirmed.size < 50 {
     every number in @next_for(session.name)..@recorded.size() {
       not was_live and @recorded.frame(number).is_pause() and number >= @recorded.size() - 5
@@ -688,9 +701,7 @@ pub fn Gathering.deliver(edit self, session: Session, now: MonotonicTime) -> Upd
   edit member = @members.at_to_edit(session.name)
 
   // This carries the claims of `advance` over to this function's.
-  prove if member.place.is_live(@recorded, session.name) returns is_live {
-    was_live == (is_live and not member.is_away)
-  }
+  prove was_live == (member.place.counts_as_live(@recorded, session.name) and not member.is_away)
 
   to_send: List<SentFrame> = if member.is_away {
     []
@@ -704,6 +715,7 @@ pub fn Gathering.deliver(edit self, session: Session, now: MonotonicTime) -> Upd
     frame: @recorded.frame(sent.number),
   })
 
+  prove as_sent(frames) == to_send
   Update { view: @view(session.name), catch_up: @catch_up(session.name), frames }
 }
 

@@ -44,8 +44,24 @@ pub spec fn is_owed(frame: recording.Frame, name: Str) -> Bool {
   }
 }
 
+pub spec fn micros_to_play(frames: [SentFrame]) -> Int {
+  frames.sum(sent => sound.micros_at(sent.speed))
+}
+
 pub fn playing_time(frames: [SentFrame]) -> Duration {
-  1us * frames.sum(sent => sound.time_at(sent.speed).micros())
+  require frames.size <= max_unconfirmed
+
+  claim result.micros() == micros_to_play(frames)
+  claim 0s <= result <= 1s
+
+  var total = 0s
+  for at, sent in frames {
+    invariant total.micros() == micros_to_play(frames[..at]) and 0 <= total.micros() <= 20_000 * at
+
+    total += sound.time_at(sent.speed)
+  }
+
+  total
 }
 
 pub fn Place.at_start() -> Place {
@@ -70,7 +86,13 @@ pub fn Place.lag(self, recorded: Recording, name: Str) -> Int {
   recorded.size() - @position() - own_count
 }
 
+pub spec fn Place.counts_as_live(self, recorded: Recording, name: Str) -> Bool {
+  recorded.count_of_others(@position(), name) <= if @has_caught_up { 75 } else { 15 }
+}
+
 pub fn Place.is_live(self, recorded: Recording, name: Str) -> Bool {
+  claim result == @counts_as_live(recorded, name)
+
   @lag(recorded, name) <= if @has_caught_up { max_live_lag } else { caught_up_lag }
 }
 
@@ -98,33 +120,36 @@ pub fn Place.advance(
 
   // Nor is one held back, unless the listener has been sent all that they can take. Only a pause
   // that's still going on may wait, and only for a listener who is behind.
-  claim if playing_time(result) + 20ms <= allowance and @unconfirmed.size < max_unconfirmed {
+  claim if micros_to_play(result) + 20_000 <= allowance.micros()
+      and @unconfirmed.size < max_unconfirmed {
     every number in @next..recorded.size() {
-      recorded.frame(number).is_pause() and not (old self).is_live(recorded, name)
+      recorded.frame(number).is_pause() and not (old self).counts_as_live(recorded, name)
     }
   }
 
-  claim result.is_empty() or playing_time(result) <= allowance
+  claim result.is_empty() or micros_to_play(result) <= allowance.micros()
   claim every sent in result { not recorded.frame(sent.number).is_from(name) }
   claim @has_caught_up
-    == ((old self).is_live(recorded, name) or recorded.count_of_others(@position(), name) <= 15)
+    == ((old self).counts_as_live(recorded, name)
+      or recorded.count_of_others(@position(), name) <= 15)
 
   // **Nothing is trimmed for a live listener.**
-  claim if (old self).is_live(recorded, name) {
+  claim if (old self).counts_as_live(recorded, name) {
     every number in old @next..@next {
       includes(result, number) or recorded.frame(number).is_from(name)
     }
   }
 
   // For any other, just the middle of each long pause is, and at most the newest 100 ms wait.
-  claim if not (old self).is_live(recorded, name) {
+  claim if not (old self).counts_as_live(recorded, name) {
     every number in old @next..@next {
       includes(result, number)
         == not (recorded.frame(number).is_from(name) or recorded.is_deep_in_pause(number))
     }
   }
 
-  claim if playing_time(result) + 20ms <= allowance and @unconfirmed.size < max_unconfirmed {
+  claim if micros_to_play(result) + 20_000 <= allowance.micros()
+      and @unconfirmed.size < max_unconfirmed {
     @next >= recorded.size() - 5
   }
 
@@ -142,6 +167,10 @@ pub fn Place.advance(
   room = max_unconfirmed - @unconfirmed.size
   var frames = List<SentFrame>(), next = @next, time_left = allowance
   while next < recorded.size() and frames.size < room {
+    invariant time_left.micros() == allowance.micros() - micros_to_play(frames)
+    invariant frames.is_empty() or time_left >= 0s
+    invariant next >= recorded.size() or not is_skipped(recorded, next, name, is_live)
+
     if not is_live and recorded.fate(next) is :undecided { break }
     speed = if @has_caught_up or recorded.frame(next).is_marked { normal_speed } else { chosen }
     if sound.time_at(speed) > time_left { break }
@@ -155,9 +184,17 @@ pub fn Place.advance(
   frames
 }
 
+spec fn is_skipped(recorded: Recording, number: Int, name: Str, is_live: Bool) -> Bool {
+  recorded.frame(number).is_from(name) or (not is_live and recorded.is_deep_in_pause(number))
+}
+
 // The first frame from `start` on that's neither the listener's own voice nor trimmed for them.
 // Each of those is skipped in one step, since it may be hours long and everyone is waiting.
 fn skip_from(recorded: Recording, start: Size, name: Str, is_live: Bool) -> Size {
+  claim start <= result <= max(start, recorded.size())
+  claim every number in start..result { is_skipped(recorded, number, name, is_live) }
+  claim result >= recorded.size() or not is_skipped(recorded, result, name, is_live)
+
   var next = start
   while next < recorded.size() {
     if recorded.frame(next).is_from(name) {

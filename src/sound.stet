@@ -14,9 +14,15 @@ pub const normal_speed: Speed = 100
 // gets anyone ahead. Over four hours it takes at most 0.72 s from the second that they're sent
 // ahead.
 pub fn time_at(speed: Speed) -> Duration {
-  claim speed * (result.micros() - 1) < 100 * 20_000 <= speed * result.micros()
+  claim result.micros() == micros_at(speed)
 
   1us * (frame_duration.micros() * normal_speed).ceil_div(speed)
+}
+
+pub spec fn micros_at(speed: Speed) -> Int {
+  claim 10_000 <= result <= 20_000
+
+  (20_000 * 100).ceil_div(speed)
 }
 
 // A loudness, as the root mean square of the samples.

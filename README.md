@@ -2,7 +2,7 @@
 
 A voice relay that lets latecomers hear a gathering from the start and catch up through shortened pauses, and then admits them to the live conversation.
 
-It spares the silences that the leader marks for prayer. One run of the relay carries one gathering, of up to four hours, and keeps it only in memory: about 140 MB for each hour of sound.
+A latecomer may also listen up to twice as fast. The relay never trims or hurries what the leader marks for prayer. One run of the relay carries one gathering, of up to four hours, and keeps it only in memory: about 140 MB for each hour of sound.
 
 ## Running it
 
@@ -47,6 +47,7 @@ Each message is one line. A frame is 20 ms of sound. Its SAMPLES are 640 bytes i
 | `join TOKEN [N]` | Sign in, as its first line. On reconnecting, N is the last frame that it played |
 | `heard N` | Confirm that it has played everything that it was sent, up to frame N |
 | `away`, `back` | Stop the frames, and resume them from the same place |
+| `speed N` | Listen at N percent, from 100 to 200, whenever it's behind. It may ask at any time, and the choice lasts as long as the connection |
 | `hand` | Ask for a turn, which it may do while it's still catching up |
 | `voice SAMPLES` | Speak one frame, in its turn |
 | `done` | End its turn, or lower its hand |
@@ -63,16 +64,20 @@ Each message is one line. A frame is 20 ms of sound. Its SAMPLES are 640 bytes i
 | `hand up` or `down` | Whether this member is in line for a turn |
 | `floor taken NAME` or `floor free` | Whose turn it is at present |
 | `frame N KIND [NAME SAMPLES]` | Frame N, whose KIND is `speech`, `prayer` or `pause`. Without samples, it's 20 ms of silence |
-| `catch_up BEHIND WAIT` | Every five seconds while behind: by how many seconds, and roughly how many it will take to catch up, or `unknown` |
-| `refused WHY` | A command did nothing: `behind`, `not_your_turn`, `too_fast`, `full`, `not_leader`, `not_open`, `already_begun`, `not_sent` or `replaced`. A command that works has no reply of its own |
+| `play N` | The frames after this line go at N percent, so each takes 20 ms × 100 / N to play. A connection starts at 100, and this comes only just before a frame whose speed differs from the last |
+| `catch_up BEHIND WAIT` | Every five seconds while behind, and at once on a change of speed: by how many seconds, and roughly how many it will take to catch up at the chosen speed, or `unknown` |
+| `refused WHY` | A command did nothing: `behind`, `not_your_turn`, `too_fast`, `full`, `not_leader`, `not_open`, `already_begun`, `not_sent`, `bad_speed` or `replaced`. A command that works has no reply of its own |
 | `bye WHY` | The connection is closing: `bad_token`, `bad_line`, `not_sent`, `replaced`, `try_later` or `stopping` |
 
+A frame's speed is fixed when it's sent. It's the chosen speed if the latest `you` line says `behind` and the frame isn't marked for prayer, and otherwise 100. Speed changes neither the samples nor which frames are trimmed, so the client does the speeding up.
+
 The relay knows what someone has heard only from their client, so a client has to:
-- Play each frame for its full 20 ms, silent ones too. A gap in the numbers is a trimmed pause or the member's own voice, and takes no time.
-- Send `heard` after playing a frame and never before, at least every 100 ms while it's playing, even in its own turn. The relay sends at most 50 unconfirmed frames.
+- Play each frame for the full time that its speed gives it, silent ones too. A gap in the numbers is a trimmed pause or the member's own voice, and takes no time.
+- Keep the pitch when it speeds a frame up. It may play slower than it's told, as when it's short of frames, but never faster. A `play` line doesn't apply to earlier frames that are still waiting to be played.
+- Send `heard` after playing a frame and never before, at least every 100 ms while it's playing, even in its own turn. The relay sends at most 50 unconfirmed frames, which at 200 last only half a second.
 - Send `heard` at once whenever it runs out of frames to play. Until then its member may stay behind for the whole of a pause, and can't be given the floor.
 - Send a `voice` every 20 ms while its member is speaking, the quiet frames too. Voices carry no numbers, so the relay can't tell a short gap from a slow network, and puts it in the wrong place.
-- Keep its unplayed frames across `away` and `back`, but drop them when it reconnects, since they're sent again.
+- Keep its unplayed frames across `away` and `back`, but drop them when it reconnects, since they're sent again. It has to send `speed` again then too.
 
 ## When a speaker's connection freezes
 
@@ -91,9 +96,15 @@ Here "heard" means that the listener's client confirmed it.
 **Every word, once and in order**
 - A voice's frame is recorded as speech exactly if the root mean square of its samples, around their mean, reaches the speech level. Nothing that's recorded ever changes.
 - Frames are handed to a listener in order and unchanged. None is skipped that holds speech or is marked for prayer, apart from the listener's own voice, which they're never handed.
-- No such frame is held back, unless the listener is away, has 50 unconfirmed, or has used up what their pace allows for now. Someone who's away is handed nothing, and keeps their place.
+- No such frame is held back, unless the listener is away, has 50 unconfirmed, or already has over 0.98 s of playing time ahead of them. Someone who's away is handed nothing, and keeps their place.
 - A newcomer starts at the first frame. Someone who reconnects resumes at the first frame that they hadn't heard, and no frame is repeated in any other way.
 - No pause is trimmed for a listener whom the relay counts as live. Any other skips all of a pause but its first 200 ms and its last 100 ms.
+
+**Speed and pace**
+- A member's speed is 100 when they join, and after that the last one from 100 to 200 that they asked for. Any other is refused, and nobody else can change it.
+- A frame goes at that speed if it isn't marked and the same delivery tells its listener that they're behind. Every other frame goes at 100.
+- Each frame that's handed to a member is counted for its full playing time, and none is handed over that would put them more than a second ahead of the clock. No command gives any of that time back. Reconnecting gives back just that of the frames that they hadn't heard.
+- All else that's proved here holds at every speed.
 
 **A marked silence is never shortened**
 - A prayer lasts from `pray` until `amen` or the end, and every frame that's recorded during it is marked.
@@ -122,7 +133,8 @@ Here "heard" means that the listener's client confirmed it.
 - That the relay ticks and delivers every 20 ms, with the real time and the `--speech-level` that it was given, and that a hang-up is noticed.
 - Reading and writing the protocol's lines, and that only a member's token is accepted. src/main.tests checks generated conversations as a client sees them, and test/run.stet holds a gathering of a hundred members on the built relay.
 - That JSON is refused, that the server library finds the same tokens in `TOKENS` as the check does, and that each can then join and reconnect. The same goes for the error's wording and exit code, and for no token being printed.
-- That frames go out as fast as they can be played and at most a second ahead of that, however often a member reconnects.
+- That over a whole conversation, frames go out fast enough to be played without a gap, and at most a second ahead of that, however often a member reconnects or changes speed.
+- The `play` lines, the `catch_up` that follows a change of speed, and that one member's speed changes nothing that another is sent. src/talk.tests checks these frame by frame.
 - That a member who reconnects over and over doesn't hold up the others, even with an hour's pause to skip.
 - `bye try_later` from a relay with no room, in test/crowd.stet. It's also sent after many wrong tokens from a public address, which has no test.
 - That listeners do catch up in the end, the WAIT of `catch_up`, which reason a refusal gives, and the status lines other than `you behind`.

@@ -1,7 +1,8 @@
 # Notes
 
 ## Open questions
-None.
+- What should `call` do for a member who is behind, or has yet to hear the last word? The ticket gives them the floor, but then either their voice would enter too soon (rules 3 and 4) or it would be refused in their own turn (rule 7). So for now the floor is kept free for them until they're ready.
+- Should that wait have a limit, or should the leader be told of it? A call on someone who is twenty minutes behind can keep the floor free for that long (rule 14), unless the leader sends `next` or calls on someone else. Refusing it would need a reason that the ticket doesn't list.
 
 ## Rules that must always hold
 1. I hear every word that anyone else said, once and in order, however late I come, however often I step away and at any speed.
@@ -17,6 +18,9 @@ None.
 11. The relay never prints a token.
 12. I'm never told to play a frame faster than I asked, or faster than 100 if it's marked for prayer or I've been told that I'm live.
 13. Whatever my client does, it gets through the frames at most a second sooner than they take to play.
+14. When the leader calls on me, the next turn is mine, whoever is in line.
+15. I never lose my place in line because someone else was called on.
+16. Only the leader can call on anyone, and a refused call changes nothing.
 
 ## Other rules
 - A trimmed pause keeps its first 200 ms and its last 100 ms, so one of 300 ms or less is left whole.
@@ -24,8 +28,10 @@ None.
 - The gathering's time runs from `begin`. When a voice has fallen 200 ms behind it, in one gap or in several shorter ones, that time is recorded as one silence.
 - The speaker may go on speaking during a prayer, and all of their pauses are then kept. A gap of under 200 ms in which no frame of theirs arrives is made up later in the prayer.
 - A mark runs from the leader's `pray` to their `amen`, and can't be put on a silence that's over. It applies to the present, even if the leader is catching up, and stays on if the leader's connection drops.
-- One person speaks at a time. The floor goes to the first in line who is ready, which means live and with no word of anyone else's left to hear. Those who aren't keep their places. The leader needs a turn too, but goes to the front of the line.
-- Stepping away, hanging up or reconnecting gives up a turn or a place in line, but never a place in the recording.
+- One person speaks at a time. Unless someone has been called on, the floor goes to the first in line who is ready, which means live and with no word of anyone else's left to hear. Those who aren't keep their places. The leader needs a turn too, but goes to the front of the line.
+- A member who is called on gets the floor at once if they're ready. Until then nobody gets it, not even the leader by `hand`. Their hand comes down only when they get it, so a call that comes to nothing leaves them their place in line.
+- Whatever would end a turn ends that wait too, except that the ten seconds are counted from the least that they've been behind since the call. So a latecomer who keeps listening is waited for, and a dead connection isn't. Calling on them again doesn't restart the ten seconds.
+- Stepping away, hanging up or reconnecting gives up a turn, a call or a place in line, but never a place in the recording.
 - A voice may arrive up to two seconds ahead of real time, whatever speed its speaker listens at.
 - Frames go out fast enough to be played at their speeds without a gap, and at most one second of playing time ahead of that. Those that are lost with a connection don't count twice.
 - How far behind someone is counts 20 ms for each frame, at any speed. One member's speed changes nothing for another.

@@ -40,6 +40,7 @@ type Member {
   // the soonest that they can have played all that they've been sent, on any connection
   busy_until: MonotonicTime,
   place: Place = Place.at_start(),
+  is_connected: Bool = true,
   is_away: Bool = false,
   chosen_speed: Speed = normal_speed,  // by their present connection
   session_count: Int = 0,
@@ -68,7 +69,7 @@ pub type Gathering {
   claim every method except [deliver, join] {
     every name: Text { @next_for(name) == (old self).next_for(name) }
   }
-  claim every method except [deliver, join, run] {
+  claim every method except [deliver, join, leave, run] {
     every name: Text { @members.get(name) == (old @members).get(name) }
   }
 
@@ -202,6 +203,7 @@ pub fn Gathering.join(edit self, name: Str, now: MonotonicTime, last_heard: Size
     result.name == name
       and result.number == ((old @members).get(name)?.session_count else 0) + 1
       and @is_current(result)
+      and @members.at(name).is_connected
       and not @members.at(name).is_away
       and @members.at(name).chosen_speed == 100
       and not @members.at(name).place.has_caught_up
@@ -233,6 +235,7 @@ pub fn Gathering.join(edit self, name: Str, now: MonotonicTime, last_heard: Size
   // The frames that went with the last connection are sent again, and don't count twice.
   member.busy_until -= place.playing_time(member.place.unconfirmed)
   member.place.rewind()
+  member.is_connected = true
   member.is_away = false
   member.chosen_speed = normal_speed
   member.session_count += 1
@@ -247,13 +250,28 @@ pub fn Gathering.leave(edit self, session: Session) {
     @turns == old @turns
   }
 
-  if @is_current(session) { @turns.withdraw(session.name) }
+  // The end of a replaced connection doesn't disconnect its member.
+  claim @leaves_others_alone(old self, session.name)
+  claim @members.get(session.name)
+    == if @is_current(session) {
+      Member { ..(old @members).at(session.name), is_connected: false }
+    } else {
+      (old @members).get(session.name)
+    }
+
+  if not @is_current(session) { return }
+  @members.at_to_edit(session.name).is_connected = false
+  @turns.withdraw(session.name)
 }
 
 fn Gathering.is_current(self, session: Session) -> Bool {
   claim result == (@members.get(session.name)?.session_count == session.number)
 
   @members.at(session.name).session_count == session.number
+}
+
+fn Gathering.is_here(self, name: Str) -> Bool {
+  @members.get(name) is some(member) and member.is_connected and not member.is_away
 }
 
 // ## Commands
@@ -311,6 +329,8 @@ pub fn Gathering.run(edit self, session: Session, command: Command, now: Monoton
     :speed(percent) if succeeds => percent
     else => (old @members).at(session.name).chosen_speed
   }
+
+  claim @members.at(session.name).is_connected == (old @members).at(session.name).is_connected
 
   // No command gains a listener any time.
   claim @members.at(session.name).busy_until == (old @members).at(session.name).busy_until
@@ -592,6 +612,7 @@ pub fn Gathering.deliver(edit self, session: Session, now: MonotonicTime) -> Upd
   claim @leaves_others_alone(old self, session.name)
   claim (result is none) == not (old self).is_current(session)
   claim @turns == old @turns
+    and @members.at(session.name).is_connected == (old @members).at(session.name).is_connected
     and @members.at(session.name).is_away == (old @members).at(session.name).is_away
     and @members.at(session.name).chosen_speed == (old @members).at(session.name).chosen_speed
     and @members.at(session.name).session_count == (old @members).at(session.name).session_count

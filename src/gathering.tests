@@ -110,6 +110,22 @@ test "a replaced session can't act, and its end doesn't disturb the new one" {
   expect call.view("ann").speaker == "ann"
 }
 
+test "a member is here while their newest connection lasts, unless they're away" {
+  var call = Call.begin(["ann"])
+  expect call.state.is_here("ann") and not call.state.is_here(each("Ann", "bob"))
+  call.run("ann", :away)
+  expect not call.state.is_here("ann")
+
+  replaced = call.devices["ann"].session
+  call.join("ann")
+  call.state.leave(replaced)
+  expect call.state.is_here("ann")
+  call.state.leave(call.devices["ann"].session)
+  expect not call.state.is_here("ann")
+  call.join("ann")
+  expect call.state.is_here("ann")
+}
+
 // ## Speaking and catching up
 
 test "a latecomer hears every word, catches up, and only then may speak" {

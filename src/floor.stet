@@ -2,6 +2,7 @@
 
 pub type Floor {
   pub readonly speaker: Text? = none,
+  pub readonly called: Text? = none,    // whom the floor is kept for, until they're ready
   pub readonly hands: List<Text> = [],  // first in line first
 }
   // Nobody is in line twice, or during their own turn.
@@ -32,20 +33,39 @@ pub fn Floor.raise_hand(edit self, name: Str, goes_first: Bool) {
   @hands.insert(if goes_first { 0 } else { @hands.size }, name)
 }
 
-pub fn Floor.end_turn(edit self) { @speaker = none }
+// Ends the present turn, or the wait for a member who has been called on.
+pub fn Floor.end_turn(edit self) {
+  @speaker = none
+  @called = none
+}
 
-// Gives up a member's turn, or their place in line.
+// Ends anyone else's turn, and keeps the floor for this member.
+pub fn Floor.call_on(edit self, name: Str) {
+  if @speaker == name or @called == name { return }
+  @speaker = none
+  @called = name
+}
+
+// Gives up a member's turn, their call and their place in line.
 pub fn Floor.withdraw(edit self, name: Str) {
   claim @has_let_go(old self, name)
 
-  if @speaker == name { @end_turn() }
+  if @speaker == name or @called == name { @end_turn() }
   @hands.retain(hand => hand != name)
 }
 
 // If the floor is free, gives it to the first in line who's ready. Those who aren't keep their
-// places.
+// places. But once a member has been called on, everyone waits for them.
 pub fn Floor.offer(edit self, is_ready: pure fn(Str) -> Bool) {
   if @speaker is not none { return }
+  if @called is some(name) {
+    if is_ready(name) {
+      self = Floor { speaker: name, hands: @hands.filter(hand => hand != name) }
+    }
+
+    return
+  }
+
   index = @hands.find_where(hand => is_ready(hand)) else return
   @speaker = @hands.remove(index)
 }

@@ -31,7 +31,7 @@ pub type Command =
   | lead(Direction)
 
 // What only the leader may do.
-pub type Direction = begin | pray | amen | next | end
+pub type Direction = begin | pray | amen | next | call(Text) | end
 
 // One connection of a member's, which only `join` makes. Their newest replaces any earlier one.
 pub type Session { name: Text, number: Int }
@@ -475,6 +475,11 @@ fn Gathering.follow(edit self, direction: Direction, now: MonotonicTime) fails R
     }
     :amen => @end_prayer(now)
     :next => @turns.end_turn()
+    :call(name) => {
+      if not @is_here(name) { fail :not_here }
+      @turns.call_on(name)
+      @offer_floor()
+    }
     :end => {
       @end_prayer(now)
       @declared_phase = :ended
@@ -561,6 +566,10 @@ fn Gathering.pass_floor(edit self) {
     @turns.end_turn()
   }
 
+  @offer_floor()
+}
+
+fn Gathering.offer_floor(edit self) {
   @turns.offer(name => @members.at(name).is_ready_to_speak(@recorded, name))
 }
 

@@ -206,6 +206,92 @@ test "after the end nobody speaks, and a latecomer still hears it all" {
   expect call.words_heard("ann").size == 100 and call.view("ann").standing is :finished
 }
 
+// ## Calling on someone
+
+test "a member who is called on gets the floor at once, or else when they've heard the last word" {
+  var call = Call.begin(["ann", "bob"])
+  call.run("lee", :lead(:call("lee")))
+  expect call.view("lee").speaker == "lee"
+
+  call.run("bob", :hand)
+  call.devices["ann"].is_playing = false
+  call.talk("lee", 10)
+  expect call.speaker_after("lee", :lead(:call("ann"))) is none
+  expect call.run(each("lee", "ann", "bob"), :voice(tone(1000))) fails :not_your_turn
+  expect call.speaker_after("lee", :hand) is none
+
+  call.devices["ann"].is_playing = true
+  call.pass(10)
+  expect call.view("ann").speaker is none
+  call.pass(2)
+  call.talk("ann", 5)
+  call.pass(10)  // The others trail by the grace period that followed Lee's last word.
+  expect call.words_heard("ann").size == 10 and call.words_heard("bob").size == 15
+  expect call.speaker_after("ann", :done) == "lee" and call.speaker_after("lee", :done) == "bob"
+}
+
+// Ann has just joined, this far into Lee's talk. Her hand is up, and Bob's is up after hers.
+fn Call.begin_with_ann_behind(by: Duration) -> Call {
+  var call = Call.begin(["bob", "cal"])
+  _ = call.speaker_after("lee", :hand)
+  call.talk("lee", by / 20ms)
+  call.join("ann")
+  call.run("ann", :hand)
+  call.run("bob", :hand)
+  call
+}
+
+test "a latecomer who is called on has the next turn, once she has heard every word" {
+  time_behind = each(3s, 10s, 30s)
+  var call = Call.begin_with_ann_behind(time_behind)
+  call.run("lee", :lead(:call("ann")))
+  while call.view("ann").speaker is none {
+    expect call.view("ann").has_hand_up
+    call.pass(1)
+  }
+
+  expect call.view("ann").speaker == "ann" and not call.view("ann").has_hand_up
+  expect call.words_heard("ann").size == time_behind / 20ms
+  call.talk("ann", 5)
+  call.pass(10)
+  expect call.speaker_after("ann", :done) == "bob"
+}
+
+test "the leader can stop waiting for a latecomer, who keeps her place in line" {
+  var call = Call.begin_with_ann_behind(3s)
+  expect call.speaker_after("lee", :lead(:call("ann"))) is none
+  (direction, speaker) = each((Direction.next, "bob"), (:call("cal"), "cal"))
+  expect call.speaker_after("lee", :lead(direction)) == speaker
+
+  call.run("lee", :lead(:call("cal")))
+  call.run("bob", :hand)
+  call.pass(300)
+  expect call.speaker_after("cal", :done) == "ann" and call.speaker_after("ann", :done) == "bob"
+}
+
+test "a latecomer gives up a call in the ways that she'd give up a turn" {
+  var call = Call.begin_with_ann_behind(3s)
+  expect call.speaker_after("lee", :lead(:call("ann"))) is none
+  expect call.speaker_after("cal", :done) is none
+  match each("done", "away", "reconnect", "hang up") {
+    "done" => call.run("ann", :done)
+    "away" => call.run("ann", :away)
+    "reconnect" => call.join("ann")
+    else => call.state.leave(call.devices["ann"].session)
+  }
+
+  call.pass(1)
+  expect call.view("bob").speaker == "bob" and not call.view("ann").has_hand_up
+}
+
+test "a call that's still waiting ends with the gathering" {
+  var call = Call.begin_with_ann_behind(3s)
+  call.run("lee", :lead(:call("ann")))
+  call.run("lee", :lead(:end))
+  call.pass(300)
+  expect call.view("ann").standing is :finished and call.state.turns == Floor.new()
+}
+
 // ## A speaker's own voice
 
 // Lee has the floor, and he and Ann have heard all that they were sent.

@@ -1,7 +1,7 @@
 // The lines that clients send and receive.
 import codec
 import ./estimate { Estimate }
-import ./gathering { Command, Direction }
+import ./gathering { Command }
 import ./refusal { Refusal }
 import ./sound { Samples, Speed }
 import ./update { NumberedFrame, Update, View }
@@ -38,7 +38,12 @@ pub fn parse_command(line: [u8]) -> Command? {
     ["back"] => :back
     ["hand"] => :hand
     ["done"] => :done
-    [word] => :lead(try Direction.from_name(word))
+    ["begin"] => :lead(:begin)
+    ["pray"] => :lead(:pray)
+    ["amen"] => :lead(:amen)
+    ["next"] => :lead(:next)
+    ["call", name] => :lead(:call(name))
+    ["end"] => :lead(:end)
     else => none
   }
 }

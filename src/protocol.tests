@@ -16,6 +16,7 @@ test "each word is read as its own command" {
     ("pray", :lead(:pray)),
     ("amen", :lead(:amen)),
     ("next", :lead(:next)),
+    ("call Zoë", :lead(:call("Zoë"))),
     ("end", :lead(:end)),
   )
   expect parse_command(line) == command

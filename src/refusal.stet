@@ -4,6 +4,7 @@ pub type Refusal =
   | not_leader
   | already_begun
   | not_open  // the gathering hasn't begun, or has ended
+  | not_here  // the member who was called on isn't connected, or is away
   | not_sent  // the listener confirmed a frame that they haven't reached
   | behind    // the member is away, or still hearing the past
   | not_your_turn

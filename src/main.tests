@@ -8,7 +8,8 @@ import ./helpers { tone }
 
 with scenarios
 
-const tokens = "TOKENS=lee:secret-token-of-lee,ann:secret-token-of-ann,bob:secret-token-of-bob"
+const members: List<Text> = ["lee", "ann", "bob", "cy", "dee"]
+const tokens = "TOKENS=" + members.map(name => "{name}:secret-token-of-{name}").join(",")
 
 // Starts a relay that Lee leads, and runs `scenario` against it.
 fn with_relay(scenario: fn()) {
@@ -335,6 +336,198 @@ test "a speed that isn't a whole number is a bad line" {
     _ = join("ann")
     reply = write_bytes("ann", each("speed", "speed fast", "speed 1.5", "speed -150") + "\n", 1s)
     expect reply.bytes() == "bye bad_line\n" and reply.is_closed()
+  })
+}
+
+// ## Calling on someone
+
+// A connection that confirms each frame soon after it arrives.
+type Seat { connection: Text, unread: Text = "", last_frame: Int? = none }
+
+fn Seat.exchange(edit self, text: Str) {
+  lines = send(@connection, (@last_frame.map(last => "heard {last}\n") else "") + text)
+  @last_frame = frame_numbers(lines).last() else @last_frame
+  @unread.add(lines)
+}
+
+// The members who are connected, and who all keep listening.
+type Circle { seats: List<Seat> }
+
+// Ann, Bob and Cy join before Lee begins. Dee never joins.
+fn Circle.begin() -> Circle {
+  present = members[..4]
+  for name in present { _ = join(name) }
+  var circle = Circle { seats: present.map(name => Seat { connection: name }) }
+  circle.send("lee", "begin\n")
+  circle
+}
+
+// Forgets what has arrived so far, sends text on one connection, and gives it time to take effect.
+fn Circle.send(edit self, connection: Str, text: Str) {
+  for edit seat in @seats { seat.unread.clear() }
+  tasks.each(
+    edit @seats,
+    (_, seat) => seat.exchange(if seat.connection == connection { text } else { "" }),
+  )
+  @pass(500ms)
+}
+
+fn Circle.pass(edit self, time: Duration) {
+  end = checkpoint().at + time.ms()
+  while checkpoint().at < end { tasks.each(edit @seats, (_, seat) => seat.exchange("")) }
+}
+
+// Lee calls on a member, after two seconds in which nobody has spoken.
+fn Circle.call(edit self, name: Str) {
+  @pass(2s)
+  @send("lee", "call {name}\n")
+}
+
+fn Circle.hang_up(edit self, connection: Str) {
+  close(connection)
+  @seats.retain(seat => seat.connection != connection)
+  @send("lee", "")
+}
+
+// What a connection has received since the last `send`.
+fn Circle.lines(self, connection: Str) -> Text {
+  @seats.first_where(seat => seat.connection == connection)?.unread else panic("it's connected")
+}
+
+// The same, without the frames.
+fn Circle.notices(self, connection: Str) -> List<Text> {
+  @lines(connection).lines().filter(line => not line.starts_with("frame ")).map(line => copy line)
+}
+
+// Expects that everyone was told this of the floor and nothing else, apart from one member whose
+// hand came down too.
+fn Circle.expect_floor(self, floor: Str, hand_down: Str = "") {
+  for seat in @seats {
+    hand: List<Text> = if seat.connection == hand_down { ["hand down"] } else { [] }
+    expect @notices(seat.connection) == hand + ["floor {floor}"]
+  }
+}
+
+// Expects that one connection got this reply, and that nobody was told anything else.
+fn Circle.expect_only(self, connection: Str, reply: [Text]) {
+  for seat in @seats {
+    expect @notices(seat.connection) == if seat.connection == connection { reply } else { [] }
+  }
+}
+
+test "a member who is called on gets a free floor, with no hand up, and is heard" {
+  with_relay(() => {
+    var circle = Circle.begin()
+    circle.call("ann")
+    circle.expect_floor("taken ann")
+
+    circle.send("ann", voice_line(1000).repeat(50))
+    circle.pass(1s)
+    for name in ["lee", "bob", "cy"] { expect circle.lines(name).count(" speech ann ") == 50 }
+    circle.send("ann", "done\n")
+    circle.expect_floor("free")
+  })
+}
+
+test "a call ends the present turn, and the others in line keep their places" {
+  with_relay(() => {
+    var circle = Circle.begin()
+    for name in ["lee", "bob", "ann", "cy"] { circle.send(name, "hand\n") }
+    circle.call("ann")
+    circle.expect_floor("taken ann", hand_down: "ann")
+    circle.send("lee", voice_line(1000))
+    circle.expect_only("lee", ["refused not_your_turn"])
+
+    circle.send("ann", "done\n")
+    circle.expect_floor("taken bob", hand_down: "bob")
+    circle.send("bob", "done\n")
+    circle.expect_floor("taken cy", hand_down: "cy")
+    circle.send("cy", "done\n")
+    circle.expect_floor("free")
+  })
+}
+
+test "calling the speaker changes nothing, and their turn ends like any other" {
+  with_relay(() => {
+    var circle = Circle.begin()
+    circle.call("ann")
+    circle.send("bob", "hand\n")
+    circle.call("ann")
+    circle.expect_only("lee", [])
+    circle.call("cy")
+    circle.expect_floor("taken cy")
+    circle.send("lee", "next\n")
+    circle.expect_floor("taken bob", hand_down: "bob")
+    circle.call("lee")
+    circle.expect_floor("taken lee")
+  })
+}
+
+test "only a member of exactly that name, who's connected and not away, can be called on" {
+  with_relay(() => {
+    var circle = Circle.begin()
+    circle.send("bob", "hand\n")
+    circle.send("ann", "away\n")
+    circle.hang_up("cy")
+    for name in ["ann", "cy", "dee", "zed", "Bob"] {
+      circle.call(name)
+      circle.expect_only("lee", ["refused not_here"])
+    }
+
+    circle.send("bob", voice_line(1000))
+    expect circle.lines("lee").count(" speech bob ") == 1
+  })
+}
+
+test "a member whose old connection was replaced can be called on, until the new one ends" {
+  with_relay(() => {
+    var circle = Circle.begin()
+    circle.seats[1] = Seat { connection: "tablet" }
+    circle.send("tablet", "join secret-token-of-ann\n")
+    expect receive("ann").ends_with("bye replaced\n")
+    circle.call("ann")
+    circle.expect_floor("taken ann")
+
+    circle.send("bob", "hand\n")
+    circle.hang_up("tablet")
+    circle.expect_floor("taken bob", hand_down: "bob")
+  })
+}
+
+test "a call is refused from anyone but the leader, and then unless the gathering is open" {
+  with_relay(() => {
+    for name in ["lee", "ann", "bob"] { _ = join(name) }
+    opening = each("", "begin\n", "begin\nend\n")
+    _ = send("lee", opening)
+    expect send("bob", "call bob\ncall zed\n").count("refused not_leader\n") == 2
+    if opening != "begin\n" {
+      expect send("lee", "call ann\ncall zed\n").count("refused not_open\n") == 2
+    }
+
+    expect not receive("ann").contains("floor")
+  })
+}
+
+test "a call without exactly one name is a bad line" {
+  with_relay(() => {
+    name = each("lee", "bob")
+    _ = join(name)
+    reply = write_bytes(name, each("call\n", "call \n", "call ann bob\n"), 1s)
+    expect reply.bytes() == "bye bad_line\n" and reply.is_closed()
+  })
+}
+
+test "a prayer goes on through a call" {
+  with_relay(() => {
+    var circle = Circle.begin()
+    circle.send("lee", "pray\n")
+    circle.call("ann")
+    circle.expect_floor("taken ann")
+
+    circle.send("ann", voice_line(0).repeat(50))
+    circle.pass(1s)
+    circle.expect_only("ann", [])
+    for name in ["lee", "bob", "cy"] { expect circle.lines(name).count(" prayer ann ") == 50 }
   })
 }
 

@@ -1,8 +1,14 @@
 // Whose turn it is to speak, and who is waiting for one.
 
+// A member whom the leader has called on, and for whom the floor is kept until they're ready.
+pub data Invitation {
+  name: Text,
+  least_lag: Int,  // the fewest frames that they've been behind since the call
+}
+
 pub type Floor {
   pub readonly speaker: Text? = none,
-  pub readonly called: Text? = none,    // whom the floor is kept for, until they're ready
+  pub readonly called: Invitation? = none,
   pub readonly hands: List<Text> = [],  // first in line first
 }
   // Nobody is in line twice, or during their own turn.
@@ -39,18 +45,26 @@ pub fn Floor.end_turn(edit self) {
   @called = none
 }
 
-// Ends anyone else's turn, and keeps the floor for this member.
-pub fn Floor.call_on(edit self, name: Str) {
-  if @speaker == name or @called == name { return }
+// Ends anyone else's turn, and keeps the floor for this member, who is `lag` frames behind.
+pub fn Floor.call_on(edit self, name: Str, lag: Int) {
+  if @speaker == name or @called?.name == name { return }
   @speaker = none
-  @called = name
+  @called = Invitation { name, least_lag: lag }
+}
+
+// Notes how far behind the member who was called on is now, and gives up on them if they've fallen
+// back by over `max_loss` frames.
+pub fn Floor.wait_for_called(edit self, lag: Int, max_loss: Int) {
+  edit called = @called else return
+  called.least_lag = min(called.least_lag, lag)
+  if lag - called.least_lag > max_loss { @end_turn() }
 }
 
 // Gives up a member's turn, their call and their place in line.
 pub fn Floor.withdraw(edit self, name: Str) {
   claim @has_let_go(old self, name)
 
-  if @speaker == name or @called == name { @end_turn() }
+  if @speaker == name or @called?.name == name { @end_turn() }
   @hands.retain(hand => hand != name)
 }
 
@@ -58,7 +72,7 @@ pub fn Floor.withdraw(edit self, name: Str) {
 // places. But once a member has been called on, everyone waits for them.
 pub fn Floor.offer(edit self, is_ready: pure fn(Str) -> Bool) {
   if @speaker is not none { return }
-  if @called is some(name) {
+  if @called?.name is some(name) {
     if is_ready(name) {
       self = Floor { speaker: name, hands: @hands.filter(hand => hand != name) }
     }

@@ -14,6 +14,7 @@ import ./update { NumberedFrame, Phase, Standing, Update, View }
 const max_frames = 4h / sound.frame_duration
 
 // A speaker who falls this far behind loses their turn, so that a dead connection can't hold it.
+// The wait for a member who has been called on ends if they fall back by as much.
 const max_speaker_lag = 10s / sound.frame_duration
 
 // Frames go out at most this far ahead of when they can be played, so confirming them early doesn't
@@ -477,7 +478,7 @@ fn Gathering.follow(edit self, direction: Direction, now: MonotonicTime) fails R
     :next => @turns.end_turn()
     :call(name) => {
       if not @is_here(name) { fail :not_here }
-      @turns.call_on(name)
+      @turns.call_on(name, @lag(name))
       @offer_floor()
     }
     :end => {
@@ -561,13 +562,12 @@ fn Gathering.pass_floor(edit self) {
     }
   }
 
-  if @turns.speaker is some(name)
-      and @members.at(name).place.lag(@recorded, name) > max_speaker_lag {
-    @turns.end_turn()
-  }
-
+  if @turns.speaker is some(name) and @lag(name) > max_speaker_lag { @turns.end_turn() }
+  if @turns.called is some(called) { @turns.wait_for_called(@lag(called.name), max_speaker_lag) }
   @offer_floor()
 }
+
+fn Gathering.lag(self, name: Str) -> Int { @members.at(name).place.lag(@recorded, name) }
 
 fn Gathering.offer_floor(edit self) {
   @turns.offer(name => @members.at(name).is_ready_to_speak(@recorded, name))

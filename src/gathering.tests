@@ -284,6 +284,39 @@ test "a latecomer gives up a call in the ways that she'd give up a turn" {
   expect call.view("bob").speaker == "bob" and not call.view("ann").has_hand_up
 }
 
+test "a called member whose device stops responding holds up the line for only ten seconds" {
+  var call = Call.begin_with_ann_behind(each(1s, 30s))
+  call.pass(20)  // The silence after Lee's last word is now recorded as it passes.
+  call.run("lee", :lead(:call("ann")))
+  call.devices["ann"].is_playing = false
+  call.pass(250)
+  call.run("lee", :lead(:call("ann")))
+  call.pass(250)
+  expect call.view("bob").speaker is none
+  call.pass(1)
+  expect call.view("bob").speaker == "bob" and call.view("ann").has_hand_up
+}
+
+test "the ground that a called member has gained doesn't lengthen those ten seconds" {
+  var call = Call.begin_with_ann_behind(30s)
+  call.run("ann", :speed(200))
+  call.run("lee", :lead(:call("ann")))
+  call.pass(1)
+
+  // She hears two frames for each one that's recorded.
+  for _ in 0..600 {
+    _ = call.devices["ann"].buffer.pop_front()
+    call.pass(1)
+  }
+
+  expect call.state.lag("ann") < 1000
+  call.devices["ann"].is_playing = false
+  call.pass(490)
+  expect call.view("bob").speaker is none
+  call.pass(20)
+  expect call.view("bob").speaker == "bob"
+}
+
 test "a call that's still waiting ends with the gathering" {
   var call = Call.begin_with_ann_behind(3s)
   call.run("lee", :lead(:call("ann")))

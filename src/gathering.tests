@@ -567,6 +567,8 @@ type Act =
   | resume
   | talk(Frames)
   | take_floor(Frames)
+  | be_called
+  | answer_call(Frames)
 
 type Step = pass(Frames) | pray | amen | act(Person, Act)
 
@@ -583,6 +585,35 @@ fn Call.try_to_talk(edit self, name: Str, frames: Int, edit owed: Map<Text, List
 
     @pass(1)
   }
+}
+
+// Lee calls on a member, which works unless they're away, and moves nobody else in line.
+fn Call.try_to_call(edit self, name: Str) -> Bool {
+  earlier = copy @state.turns
+  is_away = @view(name).standing is :away
+  @run("lee", :lead(:call(name))) catch :not_here {
+    expect is_away and @state.turns == earlier
+    return false
+  }
+
+  speaker = @view(name).speaker
+  expect not is_away and (speaker is none or speaker == name)
+  expect @state.turns.hands == earlier.hands.filter(hand => hand != speaker)
+  true
+}
+
+// A member who is called on afresh listens until the floor is taken, and it has to be theirs. The
+// prayer is ended first, since nobody catches up during one.
+fn Call.answer_call(edit self, name: Str) {
+  @run("lee", :lead(:next))
+  @run("lee", :lead(:amen))
+  if not @try_to_call(name) { return }
+  @devices[name].is_playing = true
+  for _ in 0..@state.recorded.size() + 50 {
+    if @view(name).speaker is none { @pass(1) }
+  }
+
+  expect @view(name).speaker == name and @view(name).standing is :live
 }
 
 test "everyone hears every word once and in order, and before they speak" (steps: List<Step>) {
@@ -605,6 +636,11 @@ test "everyone hears every word once and in order, and before they speak" (steps
         :take_floor(frames) => {
           call.run("lee", :lead(:next))
           _ = call.speaker_after(person.name, :hand)
+          call.try_to_talk(person.name, frames, edit owed)
+        }
+        :be_called => _ = call.try_to_call(person.name)
+        :answer_call(frames) => {
+          call.answer_call(person.name)
           call.try_to_talk(person.name, frames, edit owed)
         }
       }

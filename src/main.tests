@@ -531,6 +531,49 @@ test "a prayer goes on through a call" {
   })
 }
 
+test "a call that races with the speaker's done and a raised hand still gives the floor" {
+  with_relay(() => {
+    var circle = Circle.begin()
+    circle.send("bob", "hand\n")
+    lines: List<Text> = ["call ann\n", "hand\n", "done\n", "call cy\n"]
+    simulate(only: [], () => tasks.each(edit circle.seats, (at, seat) => seat.exchange(lines[at])))
+    circle.pass(500ms)
+    for seat in circle.seats {
+      notices = circle.notices(seat.connection)
+      expect notices.last_where(line => line.starts_with("floor ")) == "floor taken ann"
+      expect not notices.has("floor taken cy")
+    }
+
+    expect circle.notices("cy").has("refused not_leader")
+    circle.send("ann", "done\n")
+    circle.expect_floor("free")
+  })
+}
+
+test "a member who hangs up just as they're called on doesn't hold the floor" {
+  with_relay(() => {
+    var circle = Circle.begin()
+    circle.send("lee", "hand\n")
+    circle.send("bob", "hand\n")
+    _ = circle.seats.remove(1)
+    _ = simulate(
+      only: [],
+      () => tasks.all(
+        () => circle.seats[0].exchange("call ann\n"),
+        () => {
+          _ = tasks.sleep(each(0ms, 1ms, 30ms))
+          close("ann")
+        },
+      ),
+    )
+    circle.pass(500ms)
+
+    // Either the call came too late and Lee still has the floor, or it has gone on to Bob.
+    notices = circle.notices("lee")
+    expect notices == ["refused not_here"] or notices.last() == "floor taken bob"
+  })
+}
+
 // ## Which tokens the relay starts with
 
 // Starts a relay with `list` as its TOKENS, and gives it time to listen or to exit.

@@ -1,6 +1,7 @@
 // Holds a short gathering on the built relay, over real sockets and in real time. The leader
 // speaks, pauses, marks a silence and speaks again, while a hundred members join one after another.
-// A third of them ask for a higher speed.
+// A third of them ask for a higher speed. Before he speaks again, he calls on the first of them and
+// then on himself.
 import codec
 import net
 import tasks
@@ -53,7 +54,10 @@ fn lead(edit connection: Connection) {
   wait_for(edit connection, " pause", count: 150)
   connection.send("pray\n")
   wait_for(edit connection, " prayer", count: prayer_frames)
-  connection.send("amen\n")
+  connection.send("amen\ncall member0\n")
+  wait_for(edit connection, "floor taken member0")
+  connection.send("call leader\n")
+  wait_for(edit connection, "floor taken leader")
   say_sentence(edit connection)
   connection.send("end\n")
   wait_for(edit connection, "you finished")

@@ -16,6 +16,9 @@ pub type Floor {
     @speaker != @hands[later] and every earlier in 0..later { @hands[earlier] != @hands[later] }
   }
 
+  // Nobody has the floor while it's kept for someone.
+  claim @speaker is none or @called is none
+
 pub fn Floor.new() -> Floor { Floor {} }
 
 // Whether all that has changed is that this member has joined the line, if they needed to.
@@ -23,13 +26,27 @@ pub spec fn Floor.has_lined_up(self, earlier: Floor, name: Str, goes_first: Bool
   if earlier.speaker == name or earlier.hands.has(name) { return self == earlier }
 
   at = if goes_first { 0 } else { earlier.hands.size }
-  @speaker == earlier.speaker and @hands.get(at) == name and @hands.without(at) == earlier.hands
+  @speaker == earlier.speaker
+    and @called == earlier.called
+    and @hands.get(at) == name
+    and @hands.without(at) == earlier.hands
 }
 
-// Whether all that has changed is that this member has neither the floor nor a place in line.
+// Whether all that has changed is that this member has no turn, no call and no place in line.
 pub spec fn Floor.has_let_go(self, earlier: Floor, name: Str) -> Bool {
   @hands == earlier.hands.filter(hand => hand != name)
     and if earlier.speaker == name { @speaker is none } else { @speaker == earlier.speaker }
+    and if earlier.called?.name == name { @called is none } else { @called == earlier.called }
+}
+
+// Whether a member who was called on now has the floor and their hand down, if they're ready. If
+// they aren't, the floor has to be kept for them, with the line as it was.
+pub spec fn Floor.has_gone_to(self, earlier: Floor, name: Str, is_ready: Bool) -> Bool {
+  if is_ready {
+    @speaker == name and @hands == earlier.hands.filter(hand => hand != name)
+  } else {
+    @called?.name == name and @hands == earlier.hands
+  }
 }
 
 pub fn Floor.raise_hand(edit self, name: Str, goes_first: Bool) {
@@ -54,7 +71,16 @@ pub fn Floor.call_on(edit self, name: Str, lag: Int) {
 
 // Notes how far behind the member who was called on is now, and gives up on them if they've fallen
 // back by over `max_loss` frames.
-pub fn Floor.wait_for_called(edit self, lag: Int, max_loss: Int) {
+pub fn Floor.wait_for_called(edit self, lag: Int, max_loss: Size) {
+  claim @hands == old @hands and @speaker == old @speaker
+  claim @called == match old @called {
+    some(called) if lag <= called.least_lag + max_loss => Invitation {
+      ..called,
+      least_lag: min(called.least_lag, lag),
+    }
+    else => none
+  }
+
   edit called = @called else return
   called.least_lag = min(called.least_lag, lag)
   if lag - called.least_lag > max_loss { @end_turn() }

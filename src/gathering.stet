@@ -2,7 +2,7 @@
 // refused leaves nothing behind.
 import shared_state { SharedState, Table, Visitor }
 import ./estimate { Estimate }
-import ./floor { Floor }
+import ./floor { Floor, Invitation }
 import ./place { Place, SentFrame }
 import ./recording { Frame, Recording, Voice }
 import ./refusal { Refusal }
@@ -74,6 +74,9 @@ pub type Gathering {
     every name: Text { @members.get(name) == (old @members).get(name) }
   }
 
+  // Nobody's place is past the present.
+  claim every name: Text { @next_for(name) <= @recorded.size() }
+
   // The leader and the speech level are the ones that the relay was started with.
   claim every method {
     @leader == old @leader and @speech_level == old @speech_level
@@ -112,6 +115,7 @@ pub type Gathering {
   }
 
   claim every name in @turns.hands { @members.has(name) }
+  claim if @turns.called is some(called) { @members.has(called.name) }
 
   // Only a command begins or ends the gathering, unless its four hours or its memory run out.
   claim every method except [run, follow, cut_short] { @declared_phase == old @declared_phase }
@@ -145,8 +149,12 @@ spec fn Gathering.is_hearing_the_present(self, name: Str) -> Bool {
 }
 
 // How far behind a member is. Every frame from their place on counts, except their own voice.
+spec fn Gathering.frames_behind(self, name: Str) -> Int {
+  @recorded.count_of_others(@members.at(name).place.position(), name)
+}
+
 spec fn Gathering.time_behind(self, name: Str) -> Duration {
-  sound.frame_duration * @recorded.count_of_others(@members.at(name).place.position(), name)
+  sound.frame_duration * @frames_behind(name)
 }
 
 spec fn Gathering.counts_as_live(self, name: Str) -> Bool {
@@ -272,6 +280,9 @@ fn Gathering.is_current(self, session: Session) -> Bool {
 }
 
 fn Gathering.is_here(self, name: Str) -> Bool {
+  claim result
+    == (@members.has(name) and @members.at(name).is_connected and not @members.at(name).is_away)
+
   @members.get(name) is some(member) and member.is_connected and not member.is_away
 }
 
@@ -293,6 +304,8 @@ pub fn Gathering.run(edit self, session: Session, command: Command, now: Monoton
       :away | :back | :done => succeeds
       :hand => fails == (@phase() is :ended)
       :lead(:begin) => succeeds == (session.name == @leader and (old self).phase() is :waiting)
+      :lead(:call(name)) => succeeds
+        == (session.name == @leader and (old self).phase() is :open and (old self).is_here(name))
       :lead(_) => succeeds == (session.name == @leader and (old self).phase() is :open)
     }
   }
@@ -305,13 +318,24 @@ pub fn Gathering.run(edit self, session: Session, command: Command, now: Monoton
 
   claim @began_at == if succeeds and command is :lead(:begin) { now } else { old @began_at }
 
-  // Only the leader's `next` touches anyone else's turn, and only the leader goes ahead of them.
+  // Only the leader's `next` and `call` touch anyone else's turn, and only the leader's hand goes
+  // ahead of them.
   claim match command {
     :hand if succeeds =>
       @turns.has_lined_up(old @turns, session.name, goes_first: session.name == @leader)
     :away | :done if succeeds => @turns.has_let_go(old @turns, session.name)
-    :lead(:next) if succeeds => @turns.speaker is none and @turns.hands == old @turns.hands
+    :lead(:next) if succeeds =>
+      @turns.speaker is none and @turns.called is none and @turns.hands == old @turns.hands
+    :lead(:call(name)) if succeeds => @has_called_on(old @turns, name)
     else => @turns == old @turns
+  }
+
+  // **A refused call changes nothing.**
+  claim if command is :lead(:call(_)) and fails { identical(self, old self) }
+
+  // **A call leaves the line as it was,** apart from anyone to whom it gives the floor.
+  claim if command is :lead(:call(_)) {
+    @turns.hands == (old @turns.hands).filter(hand => @turns.speaker != hand)
   }
 
   // A member is away from `away` until `back`. No command makes them caught up, or replaces them.
@@ -407,6 +431,20 @@ pub fn Gathering.run(edit self, session: Session, command: Command, now: Monoton
   }
 }
 
+// Calling on the speaker changes nothing, and calling again doesn't make the wait any longer.
+spec fn Gathering.has_called_on(self, earlier: Floor, name: Str) -> Bool {
+  if earlier.speaker == name { return @turns == earlier }
+
+  @turns.has_gone_to(earlier, name, @is_ready(name))
+    and if @turns.called is some(called) {
+      if earlier.called?.name == name {
+        earlier.called == called
+      } else {
+        called.least_lag == @frames_behind(name)
+      }
+    }
+}
+
 spec fn Gathering.may_speak(self, name: Str, now: MonotonicTime) -> Bool {
   @phase() is :open
     and @turns.speaker == name
@@ -428,7 +466,7 @@ spec fn Gathering.has_added_cue(self, earlier: Gathering, now: MonotonicTime) ->
 fn Gathering.speak(edit self, name: Str, samples: Samples, now: MonotonicTime) fails Refusal {
   claim if @members.has(name) { succeeds == (old self).may_speak(name, now) }
   claim if succeeds { @has_just_recorded(old self, name, samples) }
-  claim if @members.has(name) { @time_behind(name) == (old self).time_behind(name) }
+  claim if @members.has(name) { @frames_behind(name) == (old self).frames_behind(name) }
   claim @is_praying == old @is_praying
   claim if succeeds and @is_praying {
     @has_added_cue(old self, now)
@@ -506,7 +544,13 @@ pub fn Gathering.tick(edit self, now: MonotonicTime) {
   claim match @phase() {
     :waiting => @turns == old @turns
     :open => @has_passed_floor(old @turns)
-    :ended => @turns.speaker is none and @turns.hands.is_empty()
+    :ended => @turns.speaker is none and @turns.called is none and @turns.hands.is_empty()
+  }
+
+  // **Nobody speaks ahead of a member who has been called on,** unless they've fallen back by over
+  // ten seconds.
+  claim if old @turns.called is some(called) and @turns.speaker is some(name) {
+    name == called.name or @has_fallen_back(called)
   }
 
   // Silence is recorded as it passes: within 200 ms, and never ahead of the clock.
@@ -526,11 +570,20 @@ pub fn Gathering.tick(edit self, now: MonotonicTime) {
   }
 }
 
-// A speaker keeps their turn until they're over ten seconds behind. A free floor goes to the first
-// in line who's ready, and the rest keep their places.
+// A speaker keeps their turn until they're over ten seconds behind, and a member who has been
+// called on is waited for until they've fallen back by that much. Otherwise a free floor goes to
+// the first in line who's ready, and the rest keep their places.
 spec fn Gathering.has_passed_floor(self, earlier: Floor) -> Bool {
   if earlier.speaker is some(name) and @time_behind(name) <= 10s { return @turns == earlier }
 
+  if earlier.called is some(called) and not @has_fallen_back(called) {
+    return @turns.has_gone_to(earlier, called.name, @is_ready(called.name))
+      and if @turns.called is some(still) {
+        still.least_lag == min(called.least_lag, @frames_behind(called.name))
+      }
+  }
+
+  if @turns.called is not none { return false }
   line = earlier.hands
   speaker = @turns.speaker
     else return @turns.hands == line and every name in line { not @is_ready(name) }
@@ -541,6 +594,10 @@ spec fn Gathering.has_passed_floor(self, earlier: Floor) -> Bool {
       and @is_ready(line[first])
       and every ahead in 0..first { not @is_ready(line[ahead]) }
   }
+}
+
+spec fn Gathering.has_fallen_back(self, called: Invitation) -> Bool {
+  @frames_behind(called.name) - called.least_lag > 10s / 20ms
 }
 
 spec fn Gathering.is_ready(self, name: Str) -> Bool {
@@ -555,8 +612,9 @@ fn Gathering.pass_floor(edit self) {
     (@turns.speaker == name) == (@time_behind(name) <= 10s)
   }
 
-  // The floor isn't left free while someone in line is live and has heard the others.
-  claim if @turns.speaker is none {
+  // The floor isn't left free while someone in line is live and has heard the others, unless it's
+  // kept for a member who has been called on.
+  claim if @turns.speaker is none and @turns.called is none {
     every name in @turns.hands {
       not (@counts_as_live(name) and has_heard_the_others(@members.at(name).place, @recorded, name))
     }
@@ -567,7 +625,11 @@ fn Gathering.pass_floor(edit self) {
   @offer_floor()
 }
 
-fn Gathering.lag(self, name: Str) -> Int { @members.at(name).place.lag(@recorded, name) }
+fn Gathering.lag(self, name: Str) -> Int {
+  claim result == @frames_behind(name)
+
+  @members.at(name).place.lag(@recorded, name)
+}
 
 fn Gathering.offer_floor(edit self) {
   @turns.offer(name => @members.at(name).is_ready_to_speak(@recorded, name))

@@ -81,6 +81,7 @@ pub fn Place.position(self) -> Size {
 // How many frames the listener is behind. Their own voice never counts, since they aren't sent it.
 pub fn Place.lag(self, recorded: Recording, name: Str) -> Int {
   claim max(result, 0) == recorded.count_of_others(@position(), name)
+  claim result >= 0 or @position() > recorded.size()
 
   own_count = recorded.own_stretches(@position(), name).sum(own => own.end - own.start)
   recorded.size() - @position() - own_count
@@ -112,6 +113,7 @@ pub fn Place.advance(
   }
 
   claim @unconfirmed == old @unconfirmed + result
+  claim @next <= max(old @next, recorded.size())
 
   // **No word and no marked silence is skipped.**
   claim every number in old @next..@next {

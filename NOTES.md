@@ -29,8 +29,7 @@
 - The speaker may go on speaking during a prayer, and all of their pauses are then kept. A gap of under 200 ms in which no frame of theirs arrives is made up later in the prayer.
 - A mark runs from the leader's `pray` to their `amen`, and can't be put on a silence that's over. It applies to the present, even if the leader is catching up, and stays on if the leader's connection drops.
 - One person speaks at a time. Unless someone has been called on, the floor goes to the first in line who is ready, which means live and with no word of anyone else's left to hear. Those who aren't keep their places. The leader needs a turn too, but goes to the front of the line.
-- A member who is called on gets the floor at once if they're ready. Until then nobody gets it, not even the leader by `hand`. Their hand comes down only when they get it, so a call that comes to nothing leaves them their place in line.
-- Whatever would end a turn ends that wait too, except that the ten seconds are counted from the least that they've been behind since the call. So a latecomer who keeps listening is waited for, and a dead connection isn't. Calling on them again doesn't restart the ten seconds.
+- While the floor is kept for a member who was called on, even the leader's raised hand waits. Calling on that member again doesn't restart their ten seconds. A prayer is never trimmed, so a latecomer who is called on during one may be waited for until after `amen`.
 - Stepping away, hanging up or reconnecting gives up a turn, a call or a place in line, but never a place in the recording.
 - A voice may arrive up to two seconds ahead of real time, whatever speed its speaker listens at.
 - Frames go out fast enough to be played at their speeds without a gap, and at most one second of playing time ahead of that. Those that are lost with a connection don't count twice.

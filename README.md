@@ -50,10 +50,11 @@ Each message is one line. A frame is 20 ms of sound. Its SAMPLES are 640 bytes i
 | `speed N` | Listen at N percent, from 100 to 200, whenever it's behind. It may ask at any time, and the choice lasts as long as the connection |
 | `hand` | Ask for a turn, which it may do while it's still catching up |
 | `voice SAMPLES` | Speak one frame, in its turn |
-| `done` | End its turn, or lower its hand |
+| `done` | End its turn, lower its hand, or decline a call |
 | `begin`, `end` | Begin or end the gathering (the leader only) |
 | `pray`, `amen` | Begin or end a marked silence (the leader only) |
-| `next` | End the speaker's turn (the leader only) |
+| `next` | End the speaker's turn, or the wait for a member who was called on (the leader only) |
+| `call NAME` | End the speaker's turn, and give the next one to NAME (the leader only) |
 
 | The relay sends | Meaning |
 |-|-|
@@ -66,7 +67,7 @@ Each message is one line. A frame is 20 ms of sound. Its SAMPLES are 640 bytes i
 | `frame N KIND [NAME SAMPLES]` | Frame N, whose KIND is `speech`, `prayer` or `pause`. Without samples, it's 20 ms of silence |
 | `play N` | The frames after this line go at N percent, so each takes 20 ms × 100 / N to play. A connection starts at 100, and this comes only just before a frame whose speed differs from the last |
 | `catch_up BEHIND WAIT` | Every five seconds while behind, and at once on a change of speed: by how many seconds, and roughly how many it will take to catch up at the chosen speed, or `unknown` |
-| `refused WHY` | A command did nothing: `behind`, `not_your_turn`, `too_fast`, `full`, `not_leader`, `not_open`, `already_begun`, `not_sent`, `bad_speed` or `replaced`. A command that works has no reply of its own |
+| `refused WHY` | A command did nothing: `behind`, `not_your_turn`, `too_fast`, `full`, `not_leader`, `not_open`, `not_here`, `already_begun`, `not_sent`, `bad_speed` or `replaced`. A command that works has no reply of its own |
 | `bye WHY` | The connection is closing: `bad_token`, `bad_line`, `not_sent`, `replaced`, `try_later` or `stopping` |
 
 A frame's speed is fixed when it's sent. It's the chosen speed if the latest `you` line says `behind` and the frame isn't marked for prayer, and otherwise 100. Speed changes neither the samples nor which frames are trimmed, so the client does the speeding up.
@@ -78,6 +79,17 @@ The relay knows what someone has heard only from their client, so a client has t
 - Send `heard` at once whenever it runs out of frames to play. Until then its member may stay behind for the whole of a pause, and can't be given the floor.
 - Send a `voice` every 20 ms while its member is speaking, the quiet frames too. Voices carry no numbers, so the relay can't tell a short gap from a slow network, and puts it in the wrong place.
 - Keep its unplayed frames across `away` and `back`, but drop them when it reconnects, since they're sent again. It has to send `speed` again then too.
+
+## Calling on someone
+
+`call NAME` gives that member the floor, whether or not their hand is up, and their hand comes down when they get it. Everyone else in line keeps their place, and the speaker who was cut short isn't put in line. The turn is like any other. The leader may call on themselves, calling on the speaker changes nothing, and a call neither begins nor ends a prayer.
+
+A call is refused for the first of these that applies: `not_leader`, `not_open`, or `not_here` if no member of exactly that name is connected, or if they're away. Without exactly one name, it's `bye bad_line`.
+
+Nobody speaks before they've heard every word of the others, so **a member who is called on may have to be waited for.** That takes a moment if the leader has only just stopped speaking, and as long as it takes to catch up if they came late.
+- Meanwhile everyone sees `floor free`, but nobody else can get it. `floor taken NAME` comes when the member is live and has heard the last word.
+- The leader can stop waiting with `next`, or by calling on someone else. A member whose hand was up then still has their place in line.
+- The wait also ends if the member sends `done` or `away`, hangs up or reconnects, or falls back by over ten seconds from the least that they've been behind since the call.
 
 ## When a speaker's connection freezes
 
@@ -117,10 +129,17 @@ Here "heard" means that the listener's client confirmed it.
 - `you behind`, the BEHIND of `catch_up` and the ten seconds that cost a speaker their turn all go by the frames from a member's place on, less their own voice. A listener whose last delivery found or left them live is allowed the full second and a half, until they reconnect.
 
 **Turns and the leader**
-- At each tick of an open gathering, a free floor goes to the first in line who is live and has heard every word of the others. The rest keep their places. A raised hand joins the back of the line, or the front if it's the leader's.
-- A turn ends only by the speaker's own `done`, `away`, hanging up or reconnecting, by their falling over ten seconds behind, by the leader's `next`, or with the gathering.
-- The leader's commands are refused from anyone else. From the leader, `begin` is accepted while the gathering is waiting, and the others while it's open. A replaced connection's commands do nothing.
+- At each tick of an open gathering, a free floor that isn't kept for a called member goes to the first in line who is live and has heard every word of the others. The rest keep their places. A raised hand joins the back of the line, or the front if it's the leader's.
+- A turn ends only by the speaker's own `done`, `away`, hanging up or reconnecting, by their falling over ten seconds behind, by the leader's `next` or `call` of someone else, or with the gathering.
+- The leader's commands are refused from anyone else. From the leader, `begin` is accepted while the gathering is waiting, and the others while it's open, though `call` also needs its member to be connected and not away. A replaced connection's commands do nothing.
 - Nobody joins unless the server library has accepted their token, and then only under that token's name.
+
+**Calling on someone**
+- A member who is called on gets the floor at once if they're live and have heard every word of the others, and otherwise at the first tick when that's so. Calling on the speaker leaves the floor and the line as they were.
+- Until then nobody else gets the floor. That wait ends early only in the ways that a turn does, with the ten seconds counted from the least that they've been behind at the call or at a tick since.
+- A call takes nobody out of the line but a member who gets the floor by it, puts nobody in it, and keeps its order. It neither begins nor ends a prayer.
+- A call from anyone but the leader is refused, and a refused call changes nothing.
+- A member counts as connected from when they join until their newest connection is reported to have ended.
 
 **Tokens**
 - The relay doesn't listen until `TOKENS` has been read and checked. The check splits it at each comma, and takes what follows an entry's first colon as its token. It passes only if each of those has from 16 to 1,000 bytes, is UTF-8, and has no ASCII white space.

@@ -603,7 +603,7 @@ fn Call.try_to_call(edit self, name: Str) -> Bool {
 }
 
 // A member who is called on afresh listens until the floor is taken, and it has to be theirs. The
-// prayer is ended first, since nobody catches up during one.
+// prayer is ended first, since it could keep them behind for good.
 fn Call.answer_call(edit self, name: Str) {
   @run("lee", :lead(:next))
   @run("lee", :lead(:amen))

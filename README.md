@@ -103,7 +103,7 @@ While a speaker's connection is frozen, the relay records silence, which they th
 
 ## What's proved
 
-Here "heard" means that the listener's client confirmed it.
+Here "heard" means that the listener's client confirmed it. A "word" is a frame that reaches the speech level, so a voice that's quieter than that can be trimmed as a pause. A "tick" is when the relay records the silence that has passed and hands out the floor, every 20 ms.
 
 **Every word, once and in order**
 - A voice's frame is recorded as speech exactly if the root mean square of its samples, around their mean, reaches the speech level. Nothing that's recorded ever changes.
@@ -114,19 +114,20 @@ Here "heard" means that the listener's client confirmed it.
 
 **Speed and pace**
 - A member's speed is 100 when they join, and after that the last one from 100 to 200 that they asked for. Any other is refused, and nobody else can change it.
-- A frame goes at that speed if it isn't marked and the same delivery tells its listener that they're behind. Every other frame goes at 100.
+- A frame goes at that speed if it isn't marked and its listener is `you behind` when it's sent. Every other frame goes at 100.
 - Each frame that's handed to a member is counted for its full playing time, and none is handed over that would put them more than a second ahead of the clock. No command gives any of that time back. Reconnecting gives back just that of the frames that they hadn't heard.
 - All else that's proved here holds at every speed.
 
 **A marked silence is never shortened**
 - A prayer lasts from `pray` until `amen` or the end, and every frame that's recorded during it is marked.
 - When `amen` or `end` closes it, its frames take at least as long to play as the clock says it lasted. So do the frames that follow any voice in it, so a burst of voice can't stand in for the silence after it. Only the limit of four hours cuts that short.
+- Nothing is proved about how much longer a prayer may come out. Network hiccups in a spoken one add up, and can leave every listener behind until `amen`.
 - After each tick of an open gathering, the recording is less than 200 ms short of the time since `begin`. The same goes for the time since `pray`, so a prayer that's still on when memory runs out is whole up to 200 ms before the last tick.
 
 **No voice from the past**
 - A voice enters the gathering only if its speaker has the floor, isn't away, has at most a second and a half of other frames left to hear, and has heard every word that the others have said.
-- While the gathering is open and there's memory for it, every frame from a live speaker who has the floor and is within the voice's pace is recorded unchanged. Speaking leaves them live, and no further behind.
-- `you behind`, the BEHIND of `catch_up` and the ten seconds that cost a speaker their turn all go by the frames from a member's place on, less their own voice. A listener whose last delivery found or left them live is allowed the full second and a half, until they reconnect.
+- While the gathering is open and there's memory for it, every frame from a live speaker who has the floor is recorded unchanged, unless the relay finds that it's coming too fast. What counts as too fast is only tested. Speaking leaves them live, and no further behind.
+- `you behind`, the BEHIND of `catch_up` and the ten seconds that cost a speaker their turn all count the frames that a member has yet to hear or skip, and never their own voice. Someone who has been told that they're live stays live until they're over a second and a half behind, step away or reconnect.
 
 **Turns and the leader**
 - At each tick of an open gathering, a free floor that isn't kept for a called member goes to the first in line who is live and has heard every word of the others. The rest keep their places. A raised hand joins the back of the line, or the front if it's the leader's.
@@ -136,16 +137,17 @@ Here "heard" means that the listener's client confirmed it.
 
 **Calling on someone**
 - A member who is called on gets the floor at once if they're live and have heard every word of the others, and otherwise at the first tick when that's so. Calling on the speaker leaves the floor and the line as they were.
-- Until then nobody else gets the floor. That wait ends early only in the ways that a turn does, with the ten seconds counted from the least that they've been behind at the call or at a tick since.
-- A call takes nobody out of the line but a member who gets the floor by it, puts nobody in it, and keeps its order. It neither begins nor ends a prayer.
+- Until then nobody else gets the floor. The wait has no time limit, and during a prayer it can last until after `amen`.
+- The wait ends early only in the ways that a turn does. For this, the ten seconds count from the least that the member has been behind since the call.
+- A call leaves the line as it was, except that the called member leaves it when they get the floor. A call neither begins nor ends a prayer.
 - A call from anyone but the leader is refused, and a refused call changes nothing.
-- A member counts as connected from when they join until their newest connection is reported to have ended.
+- A member counts as connected from when they join until the relay notices that their newest connection has ended.
 
 **Tokens**
 - The relay doesn't listen until `TOKENS` has been read and checked. The check splits it at each comma, and takes what follows an entry's first colon as its token. It passes only if each of those has from 16 to 1,000 bytes, is UTF-8, and has no ASCII white space.
 - When the check blames an entry, that's the first one whose token breaks the rule.
 
-**Where the proofs stop.** Apart from those about tokens, they're about single calls on the shared state in src/gathering.stet, with the times and the commands that it's given. They say nothing of a call that panics, which changes nothing. Making those calls, and sending their answers, is only tested.
+**Where the proofs stop.** Apart from those about tokens, each is about one step in src/gathering.stet: a join, a hang-up, a command, a tick or a delivery of frames. Running those steps at the right times, and sending their answers, is only tested. If a step panics, or a join is refused, it's the server library that undoes its changes, and that isn't proved here.
 
 ## What's only tested
 
@@ -157,7 +159,7 @@ Here "heard" means that the listener's client confirmed it.
 - That a member who reconnects over and over doesn't hold up the others, even with an hour's pause to skip.
 - `bye try_later` from a relay with no room, in test/crowd.stet. It's also sent after many wrong tokens from a public address, which has no test.
 - That listeners do catch up in the end, the WAIT of `catch_up`, which reason a refusal gives, and the status lines other than `you behind`.
-- That the voice's pace allows two seconds at once, and how long a freeze a speaker can ride out.
+- That a voice isn't too fast if it comes in real time, or up to two seconds at once, and how long a freeze a speaker can ride out.
 - `refused full`, and ending the gathering before memory runs out. src/main.tests simulates a shortage, and slow/full.stet really fills the built relay. That takes seven minutes, so it's run by hand, as its first lines say.
 
 NOTES.md has the rules that must always hold, and the smaller ones.

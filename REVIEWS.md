@@ -26,3 +26,33 @@ Worst first. Each was seen, and each follows from a rule or a gap that README.md
 7. **A voice just under the speech level is trimmed as a pause.** A latecomer heard none of 5 s of sound at level 99, though the relay had accepted all of it. Nobody is told. Real frail voices haven't been tried against the default of 100.
 8. **A restart loses the gathering, and turns away a client that reconnects as usual.** Its `join TOKEN N` gets `bye not_sent` every time, until it leaves N out. README.md doesn't tell a client to do that.
 9. **A swapped entry in `TOKENS` lets in anyone who knows the name.** With `TOKEN:margaret-thompson` the relay starts, and `join margaret-thompson` is welcomed, with the real token as its name.
+
+## 2027-01-08, at 67dd12a (a second look, where the first didn't go)
+
+**No bug found.** There are six more cases for the owner to decide. The first would come up in an ordinary gathering.
+
+### What was tried
+All of it ran on the built relay, in real time, with synthetic sound. A "delay" is the time that a client added to each line, in each direction.
+- Turns among members with delays of 20 to 150 ms, and catching up with delays of up to 300 ms.
+- A talk of 25 minutes, with a member who came 10 minutes late and listened at 150. He heard every word once and in order, and caught up within 2 s of an estimate made 13 minutes earlier. Memory grew by 143 MB an hour, as README.md says.
+- A member who flooded the relay with commands or connections and never read, and strangers who sent endless lines, with memory at several levels. No accepted word was lost, and no gathering ended. Near the limit, the strangers brought `refused full` on at least 4% sooner.
+- Running out of memory in silence, at six limits from 16 to 80 MB. Each gathering ended cleanly, and 28 newcomers could then join and listen. Also reaching four hours during a prayer.
+- Crowds. Each of 1,000 listeners got every word, and so did each of 500 with their hands up. With 2,000 listeners, or 1,000 hands up, the relay couldn't keep up, and the speaker was `refused behind`.
+- Pausing the relay itself for 0.5 to 12 s, which acts as a speaker's freeze does (case 6 above).
+- Stray commas, spaces and empty parts in `TOKENS`, and bad flags.
+
+Not tried: recorded human speech, four hours of voice, and a public address.
+
+### For the owner to decide
+Worst first. Each was seen, and each follows from a rule that README.md, NOTES.md or the ticket gives.
+
+1. **When a turn ends soon after its last word, the floor goes to whoever hears that word first, and not to the first in line.** The rule that passes over someone who isn't ready also passes over a live member who is a fraction of a second later than the others, and it can do so at every turn. Should the floor wait a moment for a live member at the front of the line?
+   - Take the ticket's case 2, but let Ann speak, and send `done` 0.2 s after her last word. With a delay of 100 ms for Bob and 20 ms for Cy, Cy got the floor ahead of Bob 20 times in 20. With equal delays and no wait before `done`, it was once in 20. When Ann waited 0.6 s, Bob always got it.
+   - Ann has a delay of 150 ms, and is first in line. Bob and Cy have 20 ms, send `done` 0.2 s after their last words, and raise their hands again a second later. They had 26 turns in a minute, and she had none, though she was `you live` and `hand up` throughout.
+   - A fast connection isn't safe either. After one stall of 1 s, Ann stayed about 0.8 s late, since nothing is trimmed for a live listener. She was then passed over for all of 23 turns, each of which ended 0.5 s after its last word.
+   - The leader is passed over too. Lee, with a delay of 100 ms, raises his hand and cuts Ann off with `next`. Bob got the floor 10 times in 10.
+2. **A `next` that crosses the speaker's `done` costs the following member their turn.** Everyone has a delay of 50 ms, and Bob and Cy are in line. Lee sends `next` 80 ms after Ann's `done`, while he still sees `floor taken ann`. Bob has the floor for 0.1 s, and then it's Cy's, and Bob is out of the line.
+3. **A stall on the leader's connection shortens a prayer.** Lee sends `pray`, and `amen` 5 s later, but `pray` is held up for 3 s. Only 2 s are marked, and the rest is an ordinary pause.
+4. **A distant member who listens at 200 can stay behind, with broken sound, until the speaker pauses.** Ann has a delay of 300 ms, as over a satellite, and comes 10 s late to an unbroken talk. She reached the present after about 25 s, but was never within 0.3 s of it. For the remaining 35 s she was told `catch_up 1 1`, and was still at `play 200`, so she had nothing to play for half of the time. With a delay of 150 ms she was live after 12 s.
+5. **Two devices of one member share one place, and the relay doesn't go back for `join TOKEN N`.** Ann's tablet drops, her phone plays the next 3 s, and the tablet rejoins with the last frame that it played. It resumes after those 3 s, with no warning. A device that's left playing during a nurse's visit would use up her place in the same way. Nor can she hear anything again: after the end, `join TOKEN 0` got `you finished` and no frames.
+6. **When voices are `refused full`, only the speaker is told.** The listener got silence, with no change in his `gathering`, `you` or `floor` lines.

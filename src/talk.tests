@@ -15,15 +15,17 @@ data Arrival {
   played_at: MonotonicTime,  // when the client has finished with it
 }
 
-// A frame of Lee's speech.
-data Word { samples: Text, is_marked: Bool }
+// A frame of someone's speech.
+data Word { speaker: Text, samples: Text, is_marked: Bool }
 
 // One connection. It plays each frame at the speed that it's told, unless it's hasty and confirms
 // them as they arrive.
 type Client {
   session: Session,
+  owed: List<Word>,  // all that the others have said
   feed: Feed = Feed {},
   is_hasty: Bool = false,
+  round_trip: Duration = 0s,  // how much later the relay learns that a frame has been played
   confirm_interval: Duration = 0s,
   confirmed_at: MonotonicTime = MonotonicTime.distant_past(),
   asked_speed: Int = 100,
@@ -36,7 +38,7 @@ type Client {
 }
 
 // Whatever else a test looks at, this checks each frame's words and speed against the rules.
-fn Client.receive(edit self, text: Str, words: [Word]) {
+fn Client.receive(edit self, text: Str) {
   lines = text.lines()
   for index, line in lines {
     if not line.starts_with("frame ") { @notices.push(line) }
@@ -47,7 +49,7 @@ fn Client.receive(edit self, text: Str, words: [Word]) {
         @told_speed = number_in(percent)
       }
       ["frame", number, "speech", _, samples] => {
-        word = words[@word_count]
+        word = @owed[@word_count]
         expect samples == word.samples
         @word_count += 1
         @queue(number_in(number), is_word: true, is_marked: word.is_marked)
@@ -73,7 +75,8 @@ fn Client.queue(edit self, number: Int, is_word: Bool, is_marked: Bool) {
 fn Client.confirm(edit self) {
   if Clock.monotonic() - @confirmed_at < @confirm_interval { return }
   @confirmed_at = Clock.monotonic()
-  while @frames.get(@played_count) is some(frame) and frame.played_at <= Clock.monotonic() {
+  while @frames.get(@played_count) is some(frame)
+      and Clock.monotonic() - frame.played_at >= @round_trip {
     run(@session, :heard(Size(frame.number)))
     @played_count += 1
   }
@@ -101,6 +104,7 @@ fn Room.begin() -> Room {
 fn Room.join(edit self, name: Str) {
   var client = Client {
     session: shared_state.change(Shared, (state, _) => state.join(name, Clock.monotonic())),
+    owed: @words.filter(word => word.speaker != name),
   }
 
   if @clients.get(name) is some(earlier) {
@@ -118,7 +122,7 @@ fn Room.deliver(edit self, name: Str) {
   edit client = @clients[name]
   client.confirm()
   lines = client.feed.next_lines(client.session) else panic("the session is current")
-  client.receive(lines, @words)
+  client.receive(lines)
   client.confirm()
 }
 
@@ -137,12 +141,17 @@ fn Room.pass(edit self, time: Duration) {
   }
 }
 
-// Lee speaks with no pause, and each of his frames has a loudness of its own.
-fn Room.talk(edit self, time: Duration) {
+// A member speaks with no pause, and each frame has a loudness of its own.
+fn Room.talk(edit self, time: Duration, speaker: Str = "lee") {
   for _ in 0..time / 20ms {
     samples = codec.base64(tone(1000 + @words.size))
-    @words.push(Word { samples, is_marked: @is_praying })
-    @send("lee", "voice {samples}")
+    word = Word { speaker, samples, is_marked: @is_praying }
+    for name in @clients.keys() {
+      if name != speaker { @clients[name].owed.push(word) }
+    }
+
+    @words.push(word)
+    @send(speaker, "voice {samples}")
     @pass(20ms)
   }
 }
@@ -319,6 +328,110 @@ test "a speed that's chosen while live waits until its listener is behind" {
   room.talk(10s)
   expect room.notices_after("back") == ["you", "catch_up", "play"]
   expect room.clients["ann"].plays() == ["play 200"]
+}
+
+// ## Whose turn is next
+
+// Lee, Ann, Bob and Cy join before Lee begins. These raise their hands in order, so the first of
+// them has the floor.
+fn Room.begin_with_hands(names: [Str]) -> Room {
+  var room = Room {}
+  for name in ["lee", "ann", "bob", "cy"] { room.join(name) }
+  room.send("lee", "begin")
+  for name in names { room.send(name, "hand") }
+  room.pass(2s)
+  room.expect_floor(["free", "taken {names[0]}"])
+  room
+}
+
+// Expects that everyone has been told just this of the floor since the last time.
+fn Room.expect_floor(edit self, floors: [Text]) {
+  for name in @clients.keys() {
+    edit notices = @clients[name].notices
+    expect notices.filter_map(line => copy try line.strip_prefix("floor ")) == floors
+    notices.retain(line => not line.starts_with("floor "))
+  }
+}
+
+fn Client.has_hand_up(self) -> Bool {
+  @notices.last_where(line => line.starts_with("hand ")) == "hand up"
+}
+
+fn Client.has_confirmed_every_word(self) -> Bool {
+  @frames[..@played_count].count(frame => frame.is_word) == @owed.size
+}
+
+test "the floor waits for a live member at the front of the line to confirm the last word" {
+  var room = Room.begin_with_hands(["ann", "bob", "cy"])
+  (round_trip, before_done) = each((500ms, 0s), (200ms, 100ms), (1s, 500ms))
+  room.clients["bob"].round_trip = round_trip
+  room.talk(1s, "ann")
+  room.pass(before_done)
+  room.send("ann", "done")
+  while not room.clients["bob"].has_confirmed_every_word() { room.pass(20ms) }
+  expect room.clients["cy"].has_confirmed_every_word()
+  room.expect_floor(["free"])
+
+  room.pass(20ms)
+  room.expect_floor(["taken bob"])
+  expect room.clients["cy"].has_hand_up()
+  room.send("bob", "done")
+  room.pass(20ms)
+  room.expect_floor(["taken cy"])
+}
+
+test "a distant leader who raises his hand and cuts the speaker short has the next turn" {
+  var room = Room.begin_with_hands(["ann", "bob"])
+  room.clients["lee"].round_trip = 200ms
+  room.talk(1s, "ann")
+  room.send("lee", "hand")
+  room.send("lee", "next")
+  room.pass(1s)
+  room.expect_floor(["free", "taken lee"])
+}
+
+test "a member who stops confirming is waited for until he's behind, and keeps his place" {
+  var room = Room.begin_with_hands(["ann", "bob", "cy"])
+  room.talk(800ms, "ann")
+  room.clients["bob"].round_trip = forever
+  room.talk(200ms, "ann")
+  room.send("ann", "done")
+  room.pass(1.2s)
+  if each(false, true) { room.send("lee", "next") }
+  room.pass(40ms)
+  room.expect_floor(["free"])
+
+  expect room.time_until("bob", "behind") <= 2s - 1.24s
+  room.expect_floor(["taken cy"])
+  expect room.clients["bob"].has_hand_up()
+}
+
+test "a latecomer at the front of the line isn't waited for" {
+  var room = Room.begin_with_hands(["ann"])
+  room.send("bob", "away")
+  room.talk(20s, "ann")
+  room.send("bob", "back")
+  for name in ["bob", "cy"] { room.send(name, "hand") }
+  room.clients["cy"].round_trip = 100ms
+  room.talk(1s, "ann")
+  room.send("ann", "done")
+  while not room.clients["cy"].has_confirmed_every_word() { room.pass(20ms) }
+  room.pass(20ms)
+  room.expect_floor(["free", "taken cy"])
+  expect room.clients["bob"].has_hand_up()
+}
+
+test "a call doesn't wait for the member at the front of the line" {
+  var room = Room.begin_with_hands(["ann", "bob", "cy"])
+  room.clients["bob"].round_trip = 500ms
+  room.talk(1s, "ann")
+  room.send("ann", "done")
+  room.pass(100ms)
+  room.expect_floor(["free"])
+  room.send("lee", "call cy")
+  room.pass(1s)
+  room.expect_floor(["taken cy"])
+  expect room.clients["bob"].has_hand_up()
 }
 
 // ## Anything at all

@@ -114,6 +114,16 @@ pub type Gathering {
     @members.get(name) is some(member) and has_heard_the_others(member.place, @recorded, name)
   }
 
+  // **Nobody gets the floor ahead of a live member who is before them in line,** unless they've
+  // been called on. `run` says that no command but `call` gives anyone the floor.
+  claim every method except [run, follow] {
+    every at, name in old @turns.hands {
+      if @turns.speaker == name and old @turns.called?.name != name {
+        every ahead in 0..at { not @counts_as_live((old @turns.hands)[ahead]) }
+      }
+    }
+  }
+
   claim every name in @turns.hands { @members.has(name) }
   claim if @turns.called is some(called) { @members.has(called.name) }
 

@@ -31,6 +31,7 @@ type Client {
   asked_speed: Int = 100,
   told_speed: Int = 100,
   standing: Text = "",
+  floor: Text = "",
   notices: List<Text> = [],  // every line but the frames
   frames: List<Arrival> = [],
   played_count: Size = 0,
@@ -44,6 +45,7 @@ fn Client.receive(edit self, text: Str) {
     if not line.starts_with("frame ") { @notices.push(line) }
     match line.words().list() {
       ["you", standing] => @standing = standing
+      ["floor", ..] => @floor = line.trim_prefix("floor ")
       ["play", percent] => {
         expect number_in(percent) != @told_speed and lines[index + 1].starts_with("frame ")
         @told_speed = number_in(percent)
@@ -136,9 +138,13 @@ fn Room.send(edit self, name: Str, line: Str) {
 fn Room.pass(edit self, time: Duration) {
   for _ in 0..time / 20ms {
     _ = tasks.sleep(20ms)
-    tick()
-    for name in @clients.keys() { @deliver(name) }
+    @tick()
   }
+}
+
+fn Room.tick(edit self) {
+  tick()
+  for name in @clients.keys() { @deliver(name) }
 }
 
 // A member speaks with no pause, and each frame has a loudness of its own.
@@ -432,6 +438,65 @@ test "a call doesn't wait for the member at the front of the line" {
   room.pass(1s)
   room.expect_floor(["taken cy"])
   expect room.clients["bob"].has_hand_up()
+}
+
+type Member = lee | ann | bob | cy
+type Millis = Int where 0 <= it <= 2000
+
+// A member gets a new round trip and raises their hand. Then any speaker talks, and finishes.
+data Round { member: Member, round_trip: Millis, words: Frames, before_done: Frames, after: Frames }
+
+type Rounds = List<Round> where it.size <= 12
+
+// The turns as the members know them.
+type Line { speaker: Text?, waiting: List<Text>, last_word_at: MonotonicTime }
+
+// Lets time pass, and checks each change of speaker against what the members have been told.
+fn Line.watch(edit self, edit room: Room, frames: Int) {
+  for _ in 0..frames {
+    was_live = @waiting.filter(name => room.clients[name].standing == "live")
+    _ = tasks.sleep(20ms)
+    for name in room.clients.keys() { room.clients[name].confirm() }
+    room.tick()
+    first_live = was_live.first_where(name => room.clients[name].standing == "live")
+
+    earlier = replace(edit @speaker, copy room.clients["lee"].floor.strip_prefix("taken "))
+    if @speaker is some(speaker) and earlier != speaker {
+      at = @waiting.find(speaker) else panic("the speaker was in line")
+      expect room.clients[speaker].has_confirmed_every_word()
+      expect not @waiting[..at].any(ahead => first_live == ahead)
+      _ = @waiting.remove(at)
+    }
+
+    if @speaker is none and first_live is not none {
+      expect Clock.monotonic() - @last_word_at <= 2s
+    }
+  }
+}
+
+test "at any distance, a live member keeps their place, and isn't waited for long" (
+  rounds: Rounds,
+) {
+  set_time_limit(120s)
+  var room = Room.begin_with_hands(["ann", "bob", "cy"])
+  var line = Line { speaker: "ann", waiting: ["bob", "cy"], last_word_at: Clock.monotonic() }
+  for round in rounds {
+    name = round.member.name
+    room.clients[name].round_trip = 1ms * round.round_trip
+    room.send(name, "hand")
+    if line.speaker != name and not line.waiting.has(name) {
+      line.waiting.insert(if name == "lee" { 0 } else { line.waiting.size }, name)
+    }
+
+    if line.speaker is some(speaker) and room.clients[speaker].standing == "live" {
+      room.talk(20ms * round.words, speaker)
+      line.last_word_at = Clock.monotonic()
+    }
+
+    line.watch(edit room, round.before_done)
+    if line.speaker.take() is some(speaker) { room.send(speaker, "done") }
+    line.watch(edit room, round.after)
+  }
 }
 
 // ## Anything at all

@@ -21,6 +21,7 @@
 14. When the leader calls on me, the next turn is mine, whoever is in line.
 15. I never lose my place in line because someone else was called on.
 16. Only the leader can call on anyone, and a refused call changes nothing.
+17. While I'm live, nobody behind me in line gets the floor before me, unless the leader calls on them.
 
 ## Other rules
 - A trimmed pause keeps its first 200 ms and its last 100 ms, so one of 300 ms or less is left whole.
@@ -28,7 +29,7 @@
 - The gathering's time runs from `begin`. When a voice has fallen 200 ms behind it, in one gap or in several shorter ones, that time is recorded as one silence.
 - The speaker may go on speaking during a prayer, and all of their pauses are then kept. A gap of under 200 ms in which no frame of theirs arrives is made up later in the prayer.
 - A mark runs from the leader's `pray` to their `amen`, and can't be put on a silence that's over. It applies to the present, even if the leader is catching up, and stays on if the leader's connection drops.
-- One person speaks at a time. Unless someone has been called on, the floor goes to the first in line who is ready, which means live and with no word of anyone else's left to hear. Those who aren't keep their places. The leader needs a turn too, but goes to the front of the line.
+- One person speaks at a time. The leader needs a turn too, but goes to the front of the line, even while the floor is waiting for someone else in it.
 - While the floor is kept for a member who was called on, even the leader's raised hand waits. Calling on that member again doesn't restart their ten seconds. A prayer is never trimmed, so a latecomer who is called on during one may be waited for until after `amen`.
 - Stepping away, hanging up or reconnecting gives up a turn, a call or a place in line, but never a place in the recording.
 - A voice may arrive up to two seconds ahead of real time, whatever speed its speaker listens at.

@@ -80,6 +80,10 @@ The relay knows what someone has heard only from their client, so a client has t
 - Send a `voice` every 20 ms while its member is speaking, the quiet frames too. Voices carry no numbers, so the relay can't tell a short gap from a slow network, and puts it in the wrong place.
 - Keep its unplayed frames across `away` and `back`, but drop them when it reconnects, since they're sent again. It has to send `speed` again then too.
 
+## Taking turns
+
+A free floor goes to the first live member in line, and **waits for them until they've heard the last word.** Everyone sees `floor free` meanwhile, and `next` doesn't shorten the wait, though a call still comes first. Someone who is behind, or falls behind during the wait, is passed over and keeps their place. So a connection that freezes holds up the line for about a second and a half after the last word has had time to play.
+
 ## Calling on someone
 
 `call NAME` gives that member the floor, whether or not their hand is up, and their hand comes down when they get it. Everyone else in line keeps their place, and the speaker who was cut short isn't put in line. The turn is like any other. The leader may call on themselves, calling on the speaker changes nothing, and a call neither begins nor ends a prayer.
@@ -130,7 +134,8 @@ Here "heard" means that the listener's client confirmed it. A "word" is a frame 
 - `you behind`, the BEHIND of `catch_up` and the ten seconds that cost a speaker their turn all count the frames that a member has yet to hear or skip, and never their own voice. Someone who has been told that they're live stays live until they're over a second and a half behind, step away or reconnect.
 
 **Turns and the leader**
-- At each tick of an open gathering, a free floor that isn't kept for a called member goes to the first in line who is live and has heard every word of the others. The rest keep their places. A raised hand joins the back of the line, or the front if it's the leader's.
+- At each tick of an open gathering, a free floor that isn't kept for a called member goes to the first in line who is live, if they've heard every word of the others, and otherwise stays free. The rest keep their places. A raised hand joins the back of the line, or the front if it's the leader's.
+- Nobody gets the floor ahead of a member who is before them in line and live at that moment, unless the leader called on them. How long the floor may wait for that member is only tested.
 - A turn ends only by the speaker's own `done`, `away`, hanging up or reconnecting, by their falling over ten seconds behind, by the leader's `next` or `call` of someone else, or with the gathering.
 - The leader's commands are refused from anyone else. From the leader, `begin` is accepted while the gathering is waiting, and the others while it's open, though `call` also needs its member to be connected and not away. A replaced connection's commands do nothing.
 - Nobody joins unless the server library has accepted their token, and then only under that token's name.

@@ -94,18 +94,19 @@ pub fn Floor.withdraw(edit self, name: Str) {
   @hands.retain(hand => hand != name)
 }
 
-// If the floor is free, gives it to the first in line who's ready. Those who aren't keep their
-// places. But once a member has been called on, everyone waits for them.
-pub fn Floor.offer(edit self, is_ready: pure fn(Str) -> Bool) {
+// If the floor is free, gives it to the first in line who's live, once they've heard the last word.
+// Those who aren't live keep their places. But once a member has been called on, everyone waits for
+// them.
+pub fn Floor.offer(edit self, is_live: pure fn(Str) -> Bool, has_heard: pure fn(Str) -> Bool) {
   if @speaker is not none { return }
   if @called?.name is some(name) {
-    if is_ready(name) {
+    if is_live(name) and has_heard(name) {
       self = Floor { speaker: name, hands: @hands.filter(hand => hand != name) }
     }
 
     return
   }
 
-  index = @hands.find_where(hand => is_ready(hand)) else return
-  @speaker = @hands.remove(index)
+  index = @hands.find_where(hand => is_live(hand)) else return
+  if has_heard(@hands[index]) { @speaker = @hands.remove(index) }
 }

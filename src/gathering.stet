@@ -582,7 +582,7 @@ pub fn Gathering.tick(edit self, now: MonotonicTime) {
 
 // A speaker keeps their turn until they're over ten seconds behind, and a member who has been
 // called on is waited for until they've fallen back by that much. Otherwise a free floor goes to
-// the first in line who's ready, and the rest keep their places.
+// the first in line who's live, as soon as they're ready, and the rest keep their places.
 spec fn Gathering.has_passed_floor(self, earlier: Floor) -> Bool {
   if earlier.speaker is some(name) and @time_behind(name) <= 10s { return @turns == earlier }
 
@@ -593,17 +593,22 @@ spec fn Gathering.has_passed_floor(self, earlier: Floor) -> Bool {
       }
   }
 
+  @has_served_line(earlier.hands)
+}
+
+spec fn Gathering.has_served_line(self, line: [Text]) -> Bool {
   if @turns.called is not none { return false }
-  line = earlier.hands
   speaker = @turns.speaker
-    else return @turns.hands == line and every name in line { not @is_ready(name) }
+    else return @turns.hands == line and every at in 0..line.size { not @is_due(line, at) }
 
   any first in 0..line.size {
-    speaker == line[first]
-      and @turns.hands == line.without(first)
-      and @is_ready(line[first])
-      and every ahead in 0..first { not @is_ready(line[ahead]) }
+    speaker == line[first] and @turns.hands == line.without(first) and @is_due(line, first)
   }
+}
+
+// Whether the member at this place in line is ready, and nobody ahead of them is live.
+spec fn Gathering.is_due(self, line: [Text], at: Int) -> Bool {
+  @is_ready(line[at]) and every ahead in 0..at { not @counts_as_live(line[ahead]) }
 }
 
 spec fn Gathering.has_fallen_back(self, called: Invitation) -> Bool {
@@ -623,10 +628,12 @@ fn Gathering.pass_floor(edit self) {
   }
 
   // The floor isn't left free while someone in line is live and has heard the others, unless it's
-  // kept for a member who has been called on.
+  // kept for a member who has been called on, or waits for a live one who is ahead of them.
   claim if @turns.speaker is none and @turns.called is none {
-    every name in @turns.hands {
-      not (@counts_as_live(name) and has_heard_the_others(@members.at(name).place, @recorded, name))
+    every at, name in @turns.hands {
+      if @is_ready(name) {
+        any ahead in 0..at { @counts_as_live(@turns.hands[ahead]) }
+      }
     }
   }
 
@@ -642,13 +649,18 @@ fn Gathering.lag(self, name: Str) -> Int {
 }
 
 fn Gathering.offer_floor(edit self) {
-  @turns.offer(name => @members.at(name).is_ready_to_speak(@recorded, name))
+  claim if old @turns.speaker is none and old @turns.called is none {
+    @has_served_line(old @turns.hands)
+  }
+
+  @turns.offer(
+    is_live: name => @members.at(name).is_live(@recorded, name),
+    has_heard: name => not @recorded.has_words_of_others(@members.at(name).place.position(), name),
+  )
 }
 
-fn Member.is_ready_to_speak(self, recorded: Recording, name: Str) -> Bool {
-  not @is_away
-    and @place.is_live(recorded, name)
-    and not recorded.has_words_of_others(@place.position(), name)
+fn Member.is_live(self, recorded: Recording, name: Str) -> Bool {
+  not @is_away and @place.is_live(recorded, name)
 }
 
 fn record_silence(edit recorded: Recording, count: Size, is_marked: Bool) {

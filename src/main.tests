@@ -574,6 +574,31 @@ test "a member who hangs up just as they're called on doesn't hold the floor" {
   })
 }
 
+// ## A `next` that comes too soon
+
+test "a next that races with the end of a turn leaves the following member their turn" {
+  with_relay(() => {
+    var circle = Circle.begin()
+    for name in ["ann", "bob", "cy"] { circle.send(name, "hand\n") }
+    _ = circle.seats.remove(1)
+    (delay, is_hang_up) = (each(0ms, 1ms, 80ms), each(false, true))
+    _ = simulate(
+      only: [],
+      () => tasks.all(
+        () => {
+          _ = tasks.sleep(delay)
+          circle.seats[0].exchange("next\n")
+        },
+        () => if is_hang_up { close("ann") } else { _ = send("ann", "done\n") },
+      ),
+    )
+    circle.pass(500ms)
+
+    // Either `next` came first and ended Ann's turn, or it was refused.
+    expect circle.notices("cy") == ["hand up", "floor taken bob"]
+  })
+}
+
 // ## Which tokens the relay starts with
 
 // Starts a relay with `list` as its TOKENS, and gives it time to listen or to exit.

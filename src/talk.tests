@@ -499,6 +499,68 @@ test "at any distance, a live member keeps their place, and isn't waited for lon
   }
 }
 
+// ## A `next` that comes too soon
+
+// Sends a line, and returns the relay's reply, which is empty unless it's refused.
+fn Room.reply_to(edit self, name: Str, line: Str) -> Text {
+  @send(name, line) catch reason { return protocol.refusal_line(reason) }
+  ""
+}
+
+fn Room.hang_up(edit self, name: Str) {
+  client = @clients.swap_remove(name) else panic("they're connected")
+  leave(client.session)
+}
+
+test "a next that comes just after the speaker has stopped doesn't end the following turn" {
+  var room = Room.begin_with_hands(["ann", "bob", "cy"])
+  line = each("done", "away", "")
+  if line == "" { room.hang_up("ann") } else { room.send("ann", line) }
+  room.pass(80ms)
+  expect room.reply_to("lee", "next") == "refused too_soon\n"
+  expect room.reply_to("cy", "next") == "refused not_leader\n"
+  room.pass(900ms)
+  expect room.reply_to("lee", "next") == "refused too_soon\n"
+  room.pass(each(20ms, 520ms))
+  room.expect_floor(["taken bob"])
+  expect room.clients["cy"].has_hand_up()
+
+  room.send("lee", "next")
+  room.pass(20ms)
+  room.expect_floor(["taken cy"])
+}
+
+test "the leader's own next doesn't make another too soon" {
+  var room = Room.begin_with_hands(["ann", "bob", "cy"])
+  for _ in 0..2 {
+    room.send("lee", "next")
+    room.pass(200ms)
+  }
+
+  room.expect_floor(["taken bob", "taken cy"])
+}
+
+test "a lowered hand doesn't make next too soon" {
+  var room = Room.begin_with_hands(["ann", "bob", "cy"])
+  room.send("cy", "done")
+  room.pass(80ms)
+  room.send("lee", "next")
+  room.pass(20ms)
+  room.expect_floor(["taken bob"])
+}
+
+test "a call is never too soon, and after the end next is refused as not open" {
+  var room = Room.begin_with_hands(["ann", "bob"])
+  room.send("ann", "done")
+  room.pass(80ms)
+  room.send("lee", "call cy")
+  room.pass(20ms)
+  room.expect_floor(["taken bob", "taken cy"])
+  expect room.reply_to("lee", "next") == "refused too_soon\n"
+  room.send("lee", "end")
+  expect room.reply_to("lee", "next") == "refused not_open\n"
+}
+
 // ## Anything at all
 
 type Frames = Int where 0 <= it <= 80

@@ -655,6 +655,68 @@ test "everyone hears every word once and in order, and before they speak" (steps
   }
 }
 
+// ## When `next` is too soon
+
+// `freeze` stops the device of whoever has the turn or the call, until they lose it.
+type Move = pass(Frames) | freeze | next | call(Person) | own(Person, OwnMove)
+type OwnMove = hand | done | away | back | reconnect | hang_up | stall | resume
+
+// Whoever has a turn or a call.
+fn Call.holder(self) -> Text? {
+  copy @state.turns.speaker else copy @state.turns.called?.name
+}
+
+// Does something other than `next` or `call`, and notes the time if that ends a turn or a call.
+fn Call.watch(edit self, edit stopped_at: MonotonicTime, act: fn(edit Call) fails Refusal) {
+  earlier = @holder()
+  act(edit self)
+  if earlier is not none and @holder() != earlier { stopped_at = @now }
+}
+
+fn Call.make_move(edit self, name: Str, move: OwnMove) {
+  match move {
+    :hand => @run(name, :hand)
+    :done => @run(name, :done)
+    :away => @run(name, :away)
+    :back => @run(name, :back)
+    :reconnect => @join(name)
+    :hang_up => @state.leave(@devices[name].session)
+    :stall | :resume => @devices[name].is_playing = move is :resume
+  }
+}
+
+test "however a turn or a call ends by itself, next does nothing for just a second" (
+  moves: List<Move>,
+) {
+  set_time_limit(120s)
+  var call = Call.begin_with_ann_behind(1s), stopped_at = call.now - 1h
+  for move in moves {
+    match move {
+      :pass(frames) => for _ in 0..frames {
+        call.watch(edit stopped_at, watched => watched.pass(1))
+      }
+      :freeze => if call.holder() is some(name) {
+        call.devices[name].is_playing = false
+        while call.holder() == name { call.watch(edit stopped_at, watched => watched.pass(1)) }
+        call.devices[name].is_playing = true
+      }
+      :own(person, own) =>
+        call.watch(edit stopped_at, watched => watched.make_move(person.name, own))
+      :call(person) => call.run("lee", :lead(:call(person.name))) catch :not_here {}
+      :next => {
+        earlier = copy call.state.turns
+        var refusal = ""
+        call.run("lee", :lead(:next)) catch reason { refusal = reason.name }
+        if call.now - stopped_at < 1s {
+          expect refusal == "too_soon" and call.state.turns == earlier
+        } else {
+          expect refusal == "" and call.holder() is none
+        }
+      }
+    }
+  }
+}
+
 // ## How far behind, counted one frame at a time
 
 // The frames from `start` on that aren't this member's own voice.

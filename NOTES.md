@@ -22,6 +22,7 @@
 15. I never lose my place in line because someone else was called on.
 16. Only the leader can call on anyone, and a refused call changes nothing.
 17. While I'm live, nobody behind me in line gets the floor before me, unless the leader calls on them.
+18. When the speaker before me stops by themselves, a `next` in the following second never costs me my turn.
 
 ## Other rules
 - A trimmed pause keeps its first 200 ms and its last 100 ms, so one of 300 ms or less is left whole.

@@ -67,7 +67,7 @@ Each message is one line. A frame is 20 ms of sound. Its SAMPLES are 640 bytes i
 | `frame N KIND [NAME SAMPLES]` | Frame N, whose KIND is `speech`, `prayer` or `pause`. Without samples, it's 20 ms of silence |
 | `play N` | The frames after this line go at N percent, so each takes 20 ms × 100 / N to play. A connection starts at 100, and this comes only just before a frame whose speed differs from the last |
 | `catch_up BEHIND WAIT` | Every five seconds while behind, and at once on a change of speed: by how many seconds, and roughly how many it will take to catch up at the chosen speed, or `unknown` |
-| `refused WHY` | A command did nothing: `behind`, `not_your_turn`, `too_fast`, `full`, `not_leader`, `not_open`, `not_here`, `already_begun`, `not_sent`, `bad_speed` or `replaced`. A command that works has no reply of its own |
+| `refused WHY` | A command did nothing: `behind`, `not_your_turn`, `too_fast`, `full`, `not_leader`, `not_open`, `not_here`, `too_soon`, `already_begun`, `not_sent`, `bad_speed` or `replaced`. A command that works has no reply of its own |
 | `bye WHY` | The connection is closing: `bad_token`, `bad_line`, `not_sent`, `replaced`, `try_later` or `stopping` |
 
 A frame's speed is fixed when it's sent. It's the chosen speed if the latest `you` line says `behind` and the frame isn't marked for prayer, and otherwise 100. Speed changes neither the samples nor which frames are trimmed, so the client does the speeding up.
@@ -83,6 +83,8 @@ The relay knows what someone has heard only from their client, so a client has t
 ## Taking turns
 
 A free floor goes to the first live member in line, and **waits for them until they've heard the last word.** Everyone sees `floor free` meanwhile, and `next` doesn't shorten the wait, though a call still comes first. Someone who is behind, or falls behind during the wait, is passed over and keeps their place. So a connection that freezes holds up the line for about a second and a half after the last word has had time to play.
+
+The relay can't know whom the leader meant by `next`. So **`next` is `refused too_soon`, and changes nothing, if less than a second earlier someone gave up or lost a turn or a call,** other than by the leader's `next` or `call`. Lowering a hand doesn't count. `not_leader` and `not_open` come first, and `call` is never too soon.
 
 ## Calling on someone
 
@@ -137,7 +139,8 @@ Here "heard" means that the listener's client confirmed it. A "word" is a frame 
 - At each tick of an open gathering, a free floor that isn't kept for a called member goes to the first in line who is live, if they've heard every word of the others, and otherwise stays free. The rest keep their places. A raised hand joins the back of the line, or the front if it's the leader's.
 - Nobody gets the floor ahead of a member who is before them in line and live at that moment, unless the leader called on them. How long the floor may wait for that member is only tested.
 - A turn ends only by the speaker's own `done`, `away`, hanging up or reconnecting, by their falling over ten seconds behind, by the leader's `next` or `call` of someone else, or with the gathering.
-- The leader's commands are refused from anyone else. From the leader, `begin` is accepted while the gathering is waiting, and the others while it's open, though `call` also needs its member to be connected and not away. A replaced connection's commands do nothing.
+- The leader's commands are refused from anyone else. From the leader, `begin` is accepted while the gathering is waiting, and the others while it's open, though `call` also needs its member to be connected and not away, and `next` mustn't be too soon. A replaced connection's commands do nothing.
+- `next` is too soon for exactly a second after someone gives up or loses a turn or a call, other than by `next` or `call`. It's then refused, and changes nothing.
 - Nobody joins unless the server library has accepted their token, and then only under that token's name.
 
 **Calling on someone**

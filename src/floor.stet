@@ -10,6 +10,8 @@ pub type Floor {
   pub readonly speaker: Text? = none,
   pub readonly called: Invitation? = none,
   pub readonly hands: List<Text> = [],  // first in line first
+  // when someone last gave up or lost a turn or a call, other than by the leader's `next` or `call`
+  pub readonly vacated_at: MonotonicTime = MonotonicTime.distant_past(),
 }
   // Nobody is in line twice, or during their own turn.
   claim every later in 0..@hands.size {
@@ -20,6 +22,15 @@ pub type Floor {
   claim @speaker is none or @called is none
 
 pub fn Floor.new() -> Floor { Floor {} }
+
+// Whoever has the turn or the call.
+spec fn Floor.holder(self) -> Text? { @speaker else @called?.name }
+
+// Whether `vacated_at` is now if someone has just lost a turn or a call, and otherwise as it was.
+pub spec fn Floor.has_timed_vacancy(self, earlier: Floor, now: MonotonicTime) -> Bool {
+  has_lost = earlier.holder() is some(name) and @holder() != name
+  @vacated_at == if has_lost { now } else { earlier.vacated_at }
+}
 
 // Whether all that has changed is that this member has joined the line, if they needed to.
 pub spec fn Floor.has_lined_up(self, earlier: Floor, name: Str, goes_first: Bool) -> Bool {
@@ -56,10 +67,16 @@ pub fn Floor.raise_hand(edit self, name: Str, goes_first: Bool) {
   @hands.insert(if goes_first { 0 } else { @hands.size }, name)
 }
 
-// Ends the present turn, or the wait for a member who has been called on.
-pub fn Floor.end_turn(edit self) {
+// Ends the present turn, or the wait for a member who has been called on, as the leader asks.
+pub fn Floor.move_on(edit self) {
   @speaker = none
   @called = none
+}
+
+// The same, when the member gives it up or loses it.
+pub fn Floor.vacate(edit self, now: MonotonicTime) {
+  @move_on()
+  @vacated_at = now
 }
 
 // Ends anyone else's turn, and keeps the floor for this member, who is `lag` frames behind.
@@ -71,7 +88,7 @@ pub fn Floor.call_on(edit self, name: Str, lag: Int) {
 
 // Notes how far behind the member who was called on is now, and gives up on them if they've fallen
 // back by over `max_loss` frames.
-pub fn Floor.wait_for_called(edit self, lag: Int, max_loss: Size) {
+pub fn Floor.wait_for_called(edit self, lag: Int, max_loss: Size, now: MonotonicTime) {
   claim @hands == old @hands and @speaker == old @speaker
   claim @called == match old @called {
     some(called) if lag <= called.least_lag + max_loss => Invitation {
@@ -83,14 +100,14 @@ pub fn Floor.wait_for_called(edit self, lag: Int, max_loss: Size) {
 
   edit called = @called else return
   called.least_lag = min(called.least_lag, lag)
-  if lag - called.least_lag > max_loss { @end_turn() }
+  if lag - called.least_lag > max_loss { @vacate(now) }
 }
 
 // Gives up a member's turn, their call and their place in line.
-pub fn Floor.withdraw(edit self, name: Str) {
+pub fn Floor.withdraw(edit self, name: Str, now: MonotonicTime) {
   claim @has_let_go(old self, name)
 
-  if @speaker == name or @called?.name == name { @end_turn() }
+  if @speaker == name or @called?.name == name { @vacate(now) }
   @hands.retain(hand => hand != name)
 }
 
@@ -101,7 +118,12 @@ pub fn Floor.offer(edit self, is_live: pure fn(Str) -> Bool, has_heard: pure fn(
   if @speaker is not none { return }
   if @called?.name is some(name) {
     if is_live(name) and has_heard(name) {
-      self = Floor { speaker: name, hands: @hands.filter(hand => hand != name) }
+      self = Floor {
+        ..self,
+        speaker: name,
+        called: none,
+        hands: @hands.filter(hand => hand != name),
+      }
     }
 
     return

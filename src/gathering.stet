@@ -17,6 +17,9 @@ const max_frames = 4h / sound.frame_duration
 // The wait for a member who has been called on ends if they fall back by as much.
 const max_speaker_lag = 10s / sound.frame_duration
 
+// For this long after a turn or a call has ended by itself, a `next` may have been meant for it.
+const next_delay = 1s
+
 // Frames go out at most this far ahead of when they can be played, so confirming them early doesn't
 // get anyone to the present sooner.
 const max_lead = 1s
@@ -125,7 +128,7 @@ pub type Gathering {
   }
 
   claim every name in @turns.hands { @members.has(name) }
-  claim if @turns.called is some(called) { @members.has(called.name) }
+  claim if @turns.called is some(called) { @members.has(called.name) and called.least_lag >= 0 }
 
   // Only a command begins or ends the gathering, unless its four hours or its memory run out.
   claim every method except [run, follow, cut_short] { @declared_phase == old @declared_phase }
@@ -214,6 +217,7 @@ fn Gathering.phase(self) -> Phase {
 pub fn Gathering.join(edit self, name: Str, now: MonotonicTime, last_heard: Size? = none) -> Session
     fails Refusal {
   claim @leaves_others_alone(old self, name)
+  claim @turns.has_timed_vacancy(old @turns, now)
   claim if succeeds and not (old @members).has(name) { @next_for(name) == 0 }
 
   // A member is let in unless they say that they've heard a frame that they hadn't reached.
@@ -258,16 +262,18 @@ pub fn Gathering.join(edit self, name: Str, now: MonotonicTime, last_heard: Size
   member.is_away = false
   member.chosen_speed = normal_speed
   member.session_count += 1
-  @turns.withdraw(name)
+  @turns.withdraw(name, now)
   Session { name, number: member.session_count }
 }
 
-pub fn Gathering.leave(edit self, session: Session) {
+pub fn Gathering.leave(edit self, session: Session, now: MonotonicTime) {
   claim if @is_current(session) {
     @turns.has_let_go(old @turns, session.name)
   } else {
     @turns == old @turns
   }
+
+  claim @turns.has_timed_vacancy(old @turns, now)
 
   // The end of a replaced connection doesn't disconnect its member.
   claim @leaves_others_alone(old self, session.name)
@@ -280,7 +286,7 @@ pub fn Gathering.leave(edit self, session: Session) {
 
   if not @is_current(session) { return }
   @members.at_to_edit(session.name).is_connected = false
-  @turns.withdraw(session.name)
+  @turns.withdraw(session.name, now)
 }
 
 fn Gathering.is_current(self, session: Session) -> Bool {
@@ -316,6 +322,10 @@ pub fn Gathering.run(edit self, session: Session, command: Command, now: Monoton
       :lead(:begin) => succeeds == (session.name == @leader and (old self).phase() is :waiting)
       :lead(:call(name)) => succeeds
         == (session.name == @leader and (old self).phase() is :open and (old self).is_here(name))
+      :lead(:next) => succeeds
+        == (session.name == @leader
+          and (old self).phase() is :open
+          and now - old @turns.vacated_at >= 1s)
       :lead(_) => succeeds == (session.name == @leader and (old self).phase() is :open)
     }
   }
@@ -338,6 +348,17 @@ pub fn Gathering.run(edit self, session: Session, command: Command, now: Monoton
       @turns.speaker is none and @turns.called is none and @turns.hands == old @turns.hands
     :lead(:call(name)) if succeeds => @has_called_on(old @turns, name)
     else => @turns == old @turns
+  }
+
+  // **A `next` changes nothing for a second after a turn or a call has ended by itself.**
+  claim if command is :lead(:next) and now - old @turns.vacated_at < 1s {
+    fails and identical(self, old self)
+  }
+
+  claim if command is :lead(:next | :call(_)) {
+    @turns.vacated_at == old @turns.vacated_at
+  } else {
+    @turns.has_timed_vacancy(old @turns, now)
   }
 
   // **A refused call changes nothing.**
@@ -426,14 +447,14 @@ pub fn Gathering.run(edit self, session: Session, command: Command, now: Monoton
     }
     :away => {
       @members.at_to_edit(name).is_away = true
-      @turns.withdraw(name)
+      @turns.withdraw(name, now)
     }
     :back => @members.at_to_edit(name).is_away = false
     :hand => {
       if @phase() is :ended { fail :not_open }
       @turns.raise_hand(name, goes_first: name == @leader)
     }
-    :done => @turns.withdraw(name)
+    :done => @turns.withdraw(name, now)
     :lead(direction) => {
       if name != @leader { fail :not_leader }
       @follow(direction, now)
@@ -523,7 +544,10 @@ fn Gathering.follow(edit self, direction: Direction, now: MonotonicTime) fails R
       @prayer_cues = proof_only(@prayer_cues + [Cue { at: now, frame: @recorded.size() }])
     }
     :amen => @end_prayer(now)
-    :next => @turns.end_turn()
+    :next => {
+      if now - @turns.vacated_at < next_delay { fail :too_soon }
+      @turns.move_on()
+    }
     :call(name) => {
       if not @is_here(name) { fail :not_here }
       @turns.call_on(name, @lag(name))
@@ -557,6 +581,8 @@ pub fn Gathering.tick(edit self, now: MonotonicTime) {
     :ended => @turns.speaker is none and @turns.called is none and @turns.hands.is_empty()
   }
 
+  claim if @phase() is :open { @turns.has_timed_vacancy(old @turns, now) }
+
   // **Nobody speaks ahead of a member who has been called on,** unless they've fallen back by over
   // ten seconds.
   claim if old @turns.called is some(called) and @turns.speaker is some(name) {
@@ -575,7 +601,7 @@ pub fn Gathering.tick(edit self, now: MonotonicTime) {
 
   match @phase() {
     :waiting => {}
-    :open => @pass_floor()
+    :open => @pass_floor(now)
     :ended => @turns = Floor.new()
   }
 }
@@ -619,8 +645,9 @@ spec fn Gathering.is_ready(self, name: Str) -> Bool {
   @counts_as_live(name) and has_heard_the_others(@members.at(name).place, @recorded, name)
 }
 
-fn Gathering.pass_floor(edit self) {
+fn Gathering.pass_floor(edit self, now: MonotonicTime) {
   claim @has_passed_floor(old @turns)
+  claim @turns.has_timed_vacancy(old @turns, now)
 
   // A speaker keeps their turn until they're over ten seconds behind.
   claim if old @turns.speaker is some(name) {
@@ -637,8 +664,11 @@ fn Gathering.pass_floor(edit self) {
     }
   }
 
-  if @turns.speaker is some(name) and @lag(name) > max_speaker_lag { @turns.end_turn() }
-  if @turns.called is some(called) { @turns.wait_for_called(@lag(called.name), max_speaker_lag) }
+  if @turns.speaker is some(name) and @lag(name) > max_speaker_lag { @turns.vacate(now) }
+  if @turns.called is some(called) {
+    @turns.wait_for_called(@lag(called.name), max_speaker_lag, now)
+  }
+
   @offer_floor()
 }
 

@@ -106,7 +106,7 @@ test "a replaced session can't act, and its end doesn't disturb the new one" {
   call.join("ann")
   expect call.speaker_after("ann", :hand) == "ann"
   expect call.state.run(replaced, :done, call.now) fails :replaced
-  call.state.leave(replaced)
+  call.state.leave(replaced, call.now)
   expect call.view("ann").speaker == "ann"
 }
 
@@ -118,9 +118,9 @@ test "a member is here while their newest connection lasts, unless they're away"
 
   replaced = call.devices["ann"].session
   call.join("ann")
-  call.state.leave(replaced)
+  call.state.leave(replaced, call.now)
   expect call.state.is_here("ann")
-  call.state.leave(call.devices["ann"].session)
+  call.state.leave(call.devices["ann"].session, call.now)
   expect not call.state.is_here("ann")
   call.join("ann")
   expect call.state.is_here("ann")
@@ -277,7 +277,7 @@ test "a latecomer gives up a call in the ways that she'd give up a turn" {
     "done" => call.run("ann", :done)
     "away" => call.run("ann", :away)
     "reconnect" => call.join("ann")
-    else => call.state.leave(call.devices["ann"].session)
+    else => call.state.leave(call.devices["ann"].session, call.now)
   }
 
   call.pass(1)
@@ -501,7 +501,7 @@ test "a mark is the leader's alone to lift, and outlasts their connection" {
   var call = Call.begin(["ann"])
   expect call.run("ann", :lead(:pray)) fails :not_leader
   call.run("lee", :lead(:pray))
-  call.state.leave(call.devices["lee"].session)
+  call.state.leave(call.devices["lee"].session, call.now)
   expect call.run("ann", :lead(:amen)) fails :not_leader
   expect call.view("ann").is_praying
 }
@@ -587,6 +587,18 @@ fn Call.try_to_talk(edit self, name: Str, frames: Int, edit owed: Map<Text, List
   }
 }
 
+// Lee sends `next`, and tries again at each tick for as long as it's too soon.
+fn Call.move_on(edit self) {
+  loop {
+    @run("lee", :lead(:next)) catch :too_soon {
+      @pass(1)
+      continue
+    }
+
+    return
+  }
+}
+
 // Lee calls on a member, which works unless they're away, and moves nobody else in line.
 fn Call.try_to_call(edit self, name: Str) -> Bool {
   earlier = copy @state.turns
@@ -605,7 +617,7 @@ fn Call.try_to_call(edit self, name: Str) -> Bool {
 // A member who is called on afresh listens until the floor is taken, and it has to be theirs. The
 // prayer is ended first, since it could keep them behind for good.
 fn Call.answer_call(edit self, name: Str) {
-  @run("lee", :lead(:next))
+  @move_on()
   @run("lee", :lead(:amen))
   if not @try_to_call(name) { return }
   @devices[name].is_playing = true
@@ -634,7 +646,7 @@ test "everyone hears every word once and in order, and before they speak" (steps
         :resume => call.devices[person.name].is_playing = true
         :talk(frames) => call.try_to_talk(person.name, frames, edit owed)
         :take_floor(frames) => {
-          call.run("lee", :lead(:next))
+          call.move_on()
           _ = call.speaker_after(person.name, :hand)
           call.try_to_talk(person.name, frames, edit owed)
         }
@@ -680,7 +692,7 @@ fn Call.make_move(edit self, name: Str, move: OwnMove) {
     :away => @run(name, :away)
     :back => @run(name, :back)
     :reconnect => @join(name)
-    :hang_up => @state.leave(@devices[name].session)
+    :hang_up => @state.leave(@devices[name].session, @now)
     :stall | :resume => @devices[name].is_playing = move is :resume
   }
 }
@@ -764,7 +776,7 @@ test "how far behind a member is leaves out their own voice, and nothing else" (
 ) {
   var call = Call.begin(["ann", "bob"])
   for (person, phrases) in turns {
-    call.run("lee", :lead(:next))
+    call.move_on()
     call.run(person.name, :hand)
     for phrase in phrases {
       call.devices[person.name].is_playing = phrase.is_playing

@@ -5,6 +5,7 @@ pub type Refusal =
   | already_begun
   | not_open  // the gathering hasn't begun, or has ended
   | not_here  // the member who was called on isn't connected, or is away
+  | too_soon  // for `next`, since a turn or a call has only just ended by itself
   | not_sent  // the listener confirmed a frame that they haven't reached
   | behind    // the member is away, or still hearing the past
   | not_your_turn

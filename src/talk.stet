@@ -67,7 +67,7 @@ pub const options: listener.Options = listener.Options {
 unique type Presence { session: Session } cleanup leave(session)
 
 fn leave(session: Session) {
-  shared_state.change(Shared, (state, _) => state.leave(session))
+  shared_state.change(Shared, (state, _) => state.leave(session, Clock.monotonic()))
 }
 
 pub fn handle_connection(edit connection: listener.Connection, tokens: config.Tokens) {

@@ -561,6 +561,81 @@ test "a call is never too soon, and after the end next is refused as not open" {
   expect room.reply_to("lee", "next") == "refused not_open\n"
 }
 
+// ## While the floor is kept
+
+// Waits until Ann has the floor, and expects each WAIT that she's told meanwhile to be within two
+// seconds of that. Returns how many there were.
+fn Room.check_waits(edit self) -> Int {
+  var promised = List<MonotonicTime>()
+  while @clients["ann"].floor != "taken ann" {
+    earlier = @clients["ann"].estimates().size
+    @pass(20ms)
+    for line in @clients["ann"].estimates()[earlier..] {
+      seconds = line.cut_last(' ').1?.to_int() else panic("her WAIT is unknown")
+      promised.push(Clock.monotonic() + 1s * seconds)
+    }
+  }
+
+  for moment in promised { expect (moment - Clock.monotonic()).abs() <= 2s }
+  promised.size
+}
+
+test "everyone is told whom the floor is kept for, and she's told how long she has to listen" {
+  var room = Room.begin_with_hands(["bob"])
+  room.hang_up("ann")
+  room.talk(30s, "bob")
+  room.join("ann")
+  room.clients["ann"].notices.clear()
+  room.send("lee", "call ann")
+  room.pass(20ms)
+  room.join("dee")
+  room.expect_floor(["kept ann"])
+  expect room.check_waits() == 6
+  room.expect_floor(["taken ann"])
+}
+
+// Ann and Cy are back, with 20 s of Bob's talk to hear. He has finished, and nobody is in line.
+fn Room.with_two_behind() -> Room {
+  var room = Room.begin_with_hands(["bob"])
+  for name in ["ann", "cy"] { room.send(name, "away") }
+  room.talk(20s, "bob")
+  room.send("bob", "done")
+  room.pass(2s)
+  for name in ["ann", "cy"] { room.send(name, "back") }
+  room.expect_floor(["free"])
+  room
+}
+
+test "the floor line follows each call, and the end of each wait" {
+  var room = Room.with_two_behind()
+  for (name, line, floor) in [
+    ("lee", "call ann", "kept ann"),
+    ("lee", "call cy", "kept cy"),
+    ("lee", "next", "free"),
+    ("lee", "call ann", "kept ann"),
+    ("ann", "done", "free"),
+    ("lee", "call bob", "taken bob"),
+  ] {
+    room.send(name, line)
+    room.pass(80ms)
+    room.expect_floor([floor])
+  }
+}
+
+test "a call changes nobody else's estimate, nor the called member's during a prayer" {
+  var room = Room.with_two_behind()
+  room.send("lee", "pray")
+  room.send("lee", "call ann")
+  room.pass(1s)
+  expect room.clients["ann"].estimates() == ["catch_up 23 144"]
+  expect room.clients["cy"].estimates() == ["catch_up 23 144"]
+
+  room.send("lee", "amen")
+  room.pass(5s)
+  expect room.clients["cy"].estimates()[1..] == ["catch_up 23 68"]
+  expect room.clients["ann"].estimates()[1..] == ["catch_up 23 17"]
+}
+
 // ## Anything at all
 
 type Frames = Int where 0 <= it <= 80

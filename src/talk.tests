@@ -563,13 +563,15 @@ test "a call is never too soon, and after the end next is refused as not open" {
 
 // ## While the floor is kept
 
-// Waits until Ann has the floor, and expects each WAIT that she's told meanwhile to be within two
-// seconds of that. Returns how many there were.
+// Waits until Ann has the floor. Meanwhile everyone has to see that it's kept for her, and each
+// WAIT that she's told has to be right to within two seconds. Returns how many there were.
 fn Room.check_waits(edit self) -> Int {
   var promised = List<MonotonicTime>()
   while @clients["ann"].floor != "taken ann" {
     earlier = @clients["ann"].estimates().size
     @pass(20ms)
+    floor = @clients["ann"].floor
+    expect floor is "kept ann" | "taken ann" and @clients.all((_, client) => client.floor == floor)
     for line in @clients["ann"].estimates()[earlier..] {
       seconds = line.cut_last(' ').1?.to_int() else panic("her WAIT is unknown")
       promised.push(Clock.monotonic() + 1s * seconds)
@@ -689,6 +691,26 @@ test "whatever a client does, it hears every word, and never gains more than a s
 
   expect ann.word_count == room.words.size
   expect every at in 1..ann.frames.size { ann.frames[at - 1].number < ann.frames[at].number }
+}
+
+test "whatever a called member has left to hear, everyone knows of the wait, and she of its length" (
+  while_away: Events,
+  events: Events,
+) {
+  set_time_limit(120s)
+  var room = Room.begin()
+  room.talk(6s)
+  for event in while_away {
+    if event is not :back | :reconnect { room.follow(event) }
+  }
+
+  room.join("bob")
+  for event in events { room.follow(event) }
+  for (name, line) in [("ann", "back"), ("bob", "hand"), ("lee", "amen"), ("lee", "call ann")] {
+    room.send(name, line)
+  }
+
+  _ = room.check_waits()
 }
 
 type Changes = List<(Speed, Frames)> where it.size <= 8

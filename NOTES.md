@@ -1,9 +1,5 @@
 # Notes
 
-## Open questions
-- What should `call` do for a member who is behind, or has yet to hear the last word? The ticket gives them the floor, but then either their voice would enter too soon (rules 3 and 4) or it would be refused in their own turn (rule 7). So for now the floor is kept free for them until they're ready.
-- Should that wait have a limit, or should the leader be told of it? A call on someone who is twenty minutes behind can keep the floor free for that long (rule 14), unless the leader sends `next` or calls on someone else. Refusing it would need a reason that the ticket doesn't list.
-
 ## Rules that must always hold
 1. I hear every word that anyone else said, once and in order, however late I come, however often I step away and at any speed.
 2. A silence that the leader marked for prayer is never shortened.
@@ -36,9 +32,9 @@
 - A voice may arrive up to two seconds ahead of real time, whatever speed its speaker listens at.
 - Frames go out fast enough to be played at their speeds without a gap, and at most one second of playing time ahead of that. Those that are lost with a connection don't count twice.
 - How far behind someone is counts 20 ms for each frame, at any speed. One member's speed changes nothing for another.
-- The estimate counts the frames that have been sent at the speeds that they went at, marked ones at their full length, and the rest at the chosen speed. It assumes that the gathering will go on pausing and praying as it has for the last ten minutes. It's `unknown` if that wouldn't catch the listener up within the gathering's four hours. After the end, it's the time that's left to listen.
+- The estimate counts the frames that have been sent at the speeds that they went at, marked ones at their full length, and the rest at the chosen speed. It assumes that the gathering will go on pausing and praying as it has for the last ten minutes. It's `unknown` if that wouldn't catch the listener up within the gathering's four hours. After the end, it's the time that's left to listen, as it is for a called member while the floor is kept for them and no prayer is on.
 - The estimate is the time to reach the present, and `you live` comes 0.3 s short of that. At 110 with no pauses, that's 3 s sooner.
-- Each change of speed while behind gets an estimate of its own, and the five seconds until the next one start again.
+- Each change of speed while behind gets an estimate of its own, and the five seconds until the next one start again. A call doesn't, so a called member's WAIT changes at their next `catch_up`.
 - A gathering ends by itself after four hours, or sooner if memory runs out, even during a prayer. Once it has ended it can't begin again, but any member may still hear it until the relay stops.
 - A member has one connection at a time, and a new one replaces the old. Once they've joined, it may stay silent for any length of time.
 - In `TOKENS`, a name ends at its entry's first colon, so a token may hold colons. An entry whose name and token are swapped is caught only if the name isn't fit to be a token, as when it's under 16 bytes.

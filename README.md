@@ -63,7 +63,7 @@ Each message is one line. A frame is 20 ms of sound. Its SAMPLES are 640 bytes i
 | `prayer on` or `off` | Whether the present moment is marked |
 | `you behind`, `live`, `away` or `finished` | `finished` means that the gathering has ended, and this listener has heard all of it |
 | `hand up` or `down` | Whether this member is in line for a turn |
-| `floor taken NAME` or `floor free` | Whose turn it is at present |
+| `floor taken NAME`, `kept NAME` or `free` | Whose turn it is at present, or which called member everyone is waiting for |
 | `frame N KIND [NAME SAMPLES]` | Frame N, whose KIND is `speech`, `prayer` or `pause`. Without samples, it's 20 ms of silence |
 | `play N` | The frames after this line go at N percent, so each takes 20 ms × 100 / N to play. A connection starts at 100, and this comes only just before a frame whose speed differs from the last |
 | `catch_up BEHIND WAIT` | Every five seconds while behind, and at once on a change of speed: by how many seconds, and roughly how many it will take to catch up at the chosen speed, or `unknown` |
@@ -93,7 +93,8 @@ The relay can't know whom the leader meant by `next`. So **`next` is `refused to
 A call is refused for the first of these that applies: `not_leader`, `not_open`, or `not_here` if no member of exactly that name is connected, or if they're away. Without exactly one name, it's `bye bad_line`.
 
 Nobody speaks before they've heard every word of the others, so **a member who is called on may have to be waited for.** That takes a moment if the leader has only just stopped speaking, and as long as it takes to catch up if they came late.
-- Meanwhile everyone sees `floor free`, but nobody else can get it. `floor taken NAME` comes when the member is live and has heard the last word.
+- Meanwhile everyone sees `floor kept NAME`, and nobody else can get it. `floor taken NAME` comes when the member is live and has heard the last word. The floor is kept for as long as that takes, even through a prayer.
+- Unless a prayer is on, the WAIT of that member's `catch_up` is then the time that's left to listen.
 - The leader can stop waiting with `next`, or by calling on someone else. A member whose hand was up then still has their place in line.
 - The wait also ends if the member sends `done` or `away`, hangs up or reconnects, or falls back by over ten seconds from the least that they've been behind since the call.
 
@@ -145,7 +146,7 @@ Here "heard" means that the listener's client confirmed it. A "word" is a frame 
 
 **Calling on someone**
 - A member who is called on gets the floor at once if they're live and have heard every word of the others, and otherwise at the first tick when that's so. Calling on the speaker leaves the floor and the line as they were.
-- Until then nobody else gets the floor. The wait has no time limit, and during a prayer it can last until after `amen`.
+- Until then nobody else gets the floor. The wait has no time limit, and during a prayer it can last until after `amen`. Each update that a member is handed says who has the floor, or whom it's kept for.
 - The wait ends early only in the ways that a turn does. For this, the ten seconds count from the least that the member has been behind since the call.
 - A call leaves the line as it was, except that the called member leaves it when they get the floor. A call neither begins nor ends a prayer.
 - A call from anyone but the leader is refused, and a refused call changes nothing.

@@ -12,7 +12,8 @@ pub data Estimate {
   time_needed: Duration?,  // none if they wouldn't catch up in the time that's left
 }
 
-// `frames_left` is the most that the gathering can still add, which is 0 once it has ended.
+// `frames_left` is the most that the gathering can still add for them to hear. That's 0 once it has
+// ended, or while it's waiting for them.
 pub fn catching_up(
   listener: Place,
   recorded: Recording,

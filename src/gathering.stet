@@ -835,6 +835,11 @@ pub fn Gathering.deliver(edit self, session: Session, now: MonotonicTime) -> Upd
     guess.behind_by == @time_behind(session.name)
   }
 
+  // Everyone is told who has the floor, or whom it's kept for.
+  claim if result is some(latest) {
+    latest.view.speaker == @turns.speaker and latest.view.kept_for == @turns.called?.name
+  }
+
   // Sending a frame doesn't make it heard.
   claim if result is some(latest) {
     @members.at(session.name).place.unconfirmed
@@ -886,6 +891,7 @@ fn Gathering.view(self, name: Str) -> View {
     is_praying: @is_praying and @phase() is :open,
     standing: @standing(name),
     speaker: @turns.speaker,
+    kept_for: @turns.called?.name,
     has_hand_up: @turns.hands.has(name),
     chosen_speed: @members.at(name).chosen_speed,
   }
@@ -893,7 +899,10 @@ fn Gathering.view(self, name: Str) -> View {
 
 fn Gathering.catch_up(self, name: Str) -> Estimate? {
   if @standing(name) is not :behind { return none }
-  frames_left = if @phase() is :ended { 0 } else { max_frames - @recorded.size() }
+
+  // While everyone waits for this member there's only a pause to add, unless it's marked.
+  is_awaited = @turns.called?.name == name and not @is_praying
+  frames_left = if @phase() is :ended or is_awaited { 0 } else { max_frames - @recorded.size() }
   member = @members.at(name)
   estimate.catching_up(member.place, @recorded, name, member.chosen_speed, frames_left)
 }

@@ -79,8 +79,13 @@ fn view_lines(view: View) -> List<Text> {
     if view.is_praying { "prayer on\n" } else { "prayer off\n" },
     "you {view.standing.name}\n",
     if view.has_hand_up { "hand up\n" } else { "hand down\n" },
-    if view.speaker is some(name) { "floor taken {name}\n" } else { "floor free\n" },
+    floor_line(view),
   ]
+}
+
+fn floor_line(view: View) -> Text {
+  if view.speaker is some(name) { return "floor taken {name}\n" }
+  if view.kept_for is some(name) { "floor kept {name}\n" } else { "floor free\n" }
 }
 
 fn estimate_line(guess: Estimate) -> Text {

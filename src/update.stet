@@ -14,6 +14,7 @@ pub data View {
   is_praying: Bool,
   standing: Standing,
   speaker: Text?,
+  kept_for: Text?,  // a member who has been called on, and isn't ready yet
   has_hand_up: Bool,
   chosen_speed: Speed,
 }

@@ -868,6 +868,30 @@ test "a listener who comes and goes hears every word once, and each prayer for a
   })
 }
 
+fn restart() {
+  send_sigterm()
+  for name in ["lee", "ann"] { close(name) }
+  scenarios.start([])
+}
+
+test "after a restart the old place is gone, and a client gets back in at the first frame" {
+  with_relay(() => {
+    var ann = Client { name: "ann" }
+    ann.connect()
+    begin()
+    while ann.played.size + ann.unplayed.size < 100 { ann.keep_up() }
+    ann.play(100 - ann.played.size)
+    expect ann.played.last()?.number == 99
+
+    restart()
+    expect send("tablet", "join secret-token-of-ann 99\n") == "bye not_sent\n"
+    ann.connect()
+    begin()
+    ann.keep_up()
+    expect ann.unplayed.first()?.number == 0
+  })
+}
+
 // What a client may try, to get ahead. It confirms frames that it hasn't had the time to play.
 type Haste = confirm | resume | restart | away | back | pause(Few)
 type Hastes = List<Haste> where it.size <= 24

@@ -892,6 +892,42 @@ test "after a restart the old place is gone, and a client gets back in at the fi
   })
 }
 
+// Nothing is trimmed from a prayer, so a listener is sent every frame.
+fn begin_in_prayer() { _ = send("lee", "join secret-token-of-lee\nbegin\npray\n") }
+
+type Mishap = listen | drop(Few) | restart
+type Mishaps = List<Mishap> where it.size <= 10
+
+test "whatever is lost, a client gets back in, and hears the present gathering from its start" (
+  mishaps: Mishaps,
+) {
+  set_time_limit(120s)
+  with_relay(() => {
+    var ann = Client { name: "ann" }
+    begin_in_prayer()
+    ann.connect()
+    for mishap in mishaps {
+      match mishap {
+        :listen => ann.keep_up()
+        :drop(frames) => {
+          ann.play(frames)
+          close("ann")
+          ann.connect()
+        }
+        :restart => {
+          restart()
+          begin_in_prayer()
+          ann.connect()
+          expect ann.unplayed.first()?.number == 0
+        }
+      }
+
+      frames = ann.played + ann.unplayed
+      expect not frames.is_empty() and every at in 0..frames.size { frames[at].number == at }
+    }
+  })
+}
+
 // What a client may try, to get ahead. It confirms frames that it hasn't had the time to play.
 type Haste = confirm | resume | restart | away | back | pause(Few)
 type Hastes = List<Haste> where it.size <= 24

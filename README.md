@@ -79,6 +79,7 @@ The relay knows what someone has heard only from their client, so a client has t
 - Send `heard` at once whenever it runs out of frames to play. Until then its member may stay behind for the whole of a pause, and can't be given the floor.
 - Send a `voice` every 20 ms while its member is speaking, the quiet frames too. Voices carry no numbers, so the relay can't tell a short gap from a slow network, and puts it in the wrong place.
 - Keep its unplayed frames across `away` and `back`, but drop them when it reconnects, since they're sent again. It has to send `speed` again then too.
+- Forget N if `join TOKEN N` gets `bye not_sent`, and join again without it, on a new connection. That's the answer once the relay has been restarted, since the old place is gone and frames are numbered from 0 again.
 
 ## Taking turns
 
@@ -162,6 +163,7 @@ Here "heard" means that the listener's client confirmed it. A "word" is a frame 
 
 - That the relay ticks and delivers every 20 ms, with the real time and the `--speech-level` that it was given, and that a hang-up is noticed.
 - Reading and writing the protocol's lines, and that only a member's token is accepted. src/main.tests checks generated conversations as a client sees them, and test/run.stet holds a gathering of a hundred members on the built relay.
+- That a client that does as this page says gets back in after a restart.
 - That JSON is refused, that the server library finds the same tokens in `TOKENS` as the check does, and that each can then join and reconnect. The same goes for the error's wording and exit code, and for no token being printed.
 - That over a whole conversation, frames go out fast enough to be played without a gap, and at most a second ahead of that, however often a member reconnects or changes speed.
 - The `play` lines, the `catch_up` that follows a change of speed, and that one member's speed changes nothing that another is sent. src/talk.tests checks these frame by frame.

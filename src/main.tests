@@ -780,8 +780,10 @@ data HeardFrame { number: Int, kind: Text, samples: Text? }
 // A client that keeps to README.md.
 type Client { name: Text, unplayed: List<HeardFrame> = [], played: List<HeardFrame> = [] }
 
-fn Client.exchange(edit self, text: Str) {
-  for line in send(@name, text).lines() {
+fn Client.exchange(edit self, text: Str) { @receive(send(@name, text)) }
+
+fn Client.receive(edit self, lines: Str) {
+  for line in lines.lines() {
     expect not line.starts_with("refused") and not line.starts_with("bye")
     words = line.words().list()
     ["frame", digits, kind, ..] = words else continue
@@ -803,7 +805,12 @@ fn Client.keep_up(edit self, text: Str = "") {
 fn Client.connect(edit self) {
   @unplayed.clear()
   resume = @played.last().map(last => " {last.number}") else ""
-  @exchange("join secret-token-of-{@name}{resume}\n")
+  reply = send(@name, "join secret-token-of-{@name}{resume}\n")
+  if reply != "bye not_sent\n" { return @receive(reply) }
+
+  close(@name)
+  @played.clear()
+  @receive(join(@name))
 }
 
 fn Client.of_kind(self, kind: Str) -> List<HeardFrame> {

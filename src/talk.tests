@@ -765,6 +765,19 @@ test "a client that confirms only every 100 ms never runs out of frames while it
   expect every at in 1..frames.size { frames[at].at <= frames[at - 1].played_at }
 }
 
+// Fifty unconfirmed frames cover this much at any speed.
+type NearMillis = Int where 0 <= it <= 460
+
+test "at any speed and distance, a client that is catching up has no gap in the sound" (
+  round_trip: NearMillis,
+  speed: Speed,
+) {
+  set_time_limit(120s)
+  var room = Room.with_distant_ann(1ms * round_trip, speed)
+  room.talk(12s)
+  expect room.clients["ann"].count_gaps() == 0
+}
+
 // What Bob is sent, and when, if he comes late to a gathering in which these things happen.
 fn seen_by_bob(events: [Event]) -> (List<Text>, List<(Int, Duration)>) {
   with Shared = gathering.share(Gathering.new("lee", 100)) {

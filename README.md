@@ -74,12 +74,19 @@ A frame's speed is fixed when it's sent. It's the chosen speed if the latest `yo
 
 The relay knows what someone has heard only from their client, so a client has to:
 - Play each frame for the full time that its speed gives it, silent ones too. A gap in the numbers is a trimmed pause or the member's own voice, and takes no time.
-- Keep the pitch when it speeds a frame up. It may play slower than it's told, as when it's short of frames, but never faster. A `play` line doesn't apply to earlier frames that are still waiting to be played.
+- Keep the pitch when it speeds a frame up. It may play slower than it's told, but never faster. A `play` line doesn't apply to earlier frames that are still waiting to be played.
+- Slow to 100 rather than leave gaps, when it's short of frames. It can play a frame at 100 whenever no later one is waiting, and needn't send `speed` for that.
 - Send `heard` after playing a frame and never before, at least every 100 ms while it's playing, even in its own turn. The relay sends at most 50 unconfirmed frames, which at 200 last only half a second.
 - Send `heard` at once whenever it runs out of frames to play. Until then its member may stay behind for the whole of a pause, and can't be given the floor.
 - Send a `voice` every 20 ms while its member is speaking, the quiet frames too. Voices carry no numbers, so the relay can't tell a short gap from a slow network, and puts it in the wrong place.
 - Keep its unplayed frames across `away` and `back`, but drop them when it reconnects, since they're sent again. It has to send `speed` again then too.
 - Forget N if `join TOKEN N` gets `bye not_sent`, and join again without it, on a new connection. That's the answer once the relay has been restarted, since the old place is gone and frames are numbered from 0 again.
+
+## A distant member
+
+The relay can't tell distance from lateness. A member becomes live when their confirmations come within 0.3 s of the present, so **with a round trip of about 0.3 s or more, a member who has reached the present stays `you behind` until the speaker pauses.** A client that confirms only every 100 ms meets this limit that much sooner.
+
+Until that pause they're told `catch_up 1 1` or the like, and are passed over in line. They also stay at their chosen speed, such as `play 200`, though new frames come no faster than 100. That's why a client has to slow down. Once they're live, they stay so for as long as they're within a second and a half of the present.
 
 ## Taking turns
 
@@ -167,6 +174,7 @@ Here "heard" means that the listener's client confirmed it. A "word" is a frame 
 - That JSON is refused, that the server library finds the same tokens in `TOKENS` as the check does, and that each can then join and reconnect. The same goes for the error's wording and exit code, and for no token being printed.
 - That over a whole conversation, frames go out fast enough to be played without a gap, and at most a second ahead of that, however often a member reconnects or changes speed.
 - The `play` lines, the `catch_up` that follows a change of speed, and that one member's speed changes nothing that another is sent. src/talk.tests checks these frame by frame.
+- That a distant member becomes live in a pause, and that a client that slows to 100 has no gaps, at round trips of up to 0.46 s.
 - That a member who reconnects over and over doesn't hold up the others, even with an hour's pause to skip.
 - `bye try_later` from a relay with no room, in test/crowd.stet. It's also sent after many wrong tokens from a public address, which has no test.
 - That listeners do catch up in the end, the WAIT of `catch_up`, which reason a refusal gives, and the status lines other than `you behind`.

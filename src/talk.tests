@@ -25,6 +25,7 @@ type Client {
   owed: List<Word>,  // all that the others have said
   feed: Feed = Feed {},
   is_hasty: Bool = false,
+  slows_down: Bool = false,   // whether it plays a frame at 100 if no later one is waiting
   round_trip: Duration = 0s,  // how much later the relay learns that a frame has been played
   confirm_interval: Duration = 0s,
   confirmed_at: MonotonicTime = MonotonicTime.distant_past(),
@@ -69,8 +70,13 @@ fn Client.queue(edit self, number: Int, is_word: Bool, is_marked: Bool) {
   expect @frames.size - @played_count < 50
 
   at = Clock.monotonic()
+  if @slows_down and edit @frames.last() is some(last) and last.played_at - 20ms >= at {
+    last.played_at -= 20ms - 20ms * 100 / last.speed  // It hasn't begun, and needn't be slowed now.
+  }
+
   start = max(at, @frames.last()?.played_at else at)
-  played_at = if @is_hasty { at } else { start + 20ms * 100 / @told_speed }
+  length = if @slows_down { 20ms } else { 20ms * 100 / @told_speed }
+  played_at = if @is_hasty { at } else { start + length }
   @frames.push(Arrival { number, is_word, is_marked, speed: @told_speed, at, played_at })
 }
 
@@ -340,6 +346,7 @@ test "a speed that's chosen while live waits until its listener is behind" {
 fn Room.with_distant_ann(round_trip: Duration, speed: Speed) -> Room {
   var room = Room.begin()
   room.clients["ann"].round_trip = round_trip
+  room.clients["ann"].slows_down = true
   room.talk(5s)
   room.send("ann", "speed {speed}")
   room.send("ann", "back")

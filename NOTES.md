@@ -34,7 +34,7 @@
 - How far behind someone is counts 20 ms for each frame, at any speed. One member's speed changes nothing for another.
 - The estimate counts the frames that have been sent at the speeds that they went at, marked ones at their full length, and the rest at the chosen speed. It assumes that the gathering will go on pausing and praying as it has for the last ten minutes. It's `unknown` if that wouldn't catch the listener up within the gathering's four hours. After the end, it's the time that's left to listen, as it is for a called member while the floor is kept for them and no prayer is on.
 - The estimate is the time to reach the present, and `you live` comes 0.3 s short of that. At 110 with no pauses, that's 3 s sooner.
-- Each change of speed while behind gets an estimate of its own, and the five seconds until the next one start again. A call doesn't, so a called member's WAIT changes at their next `catch_up`.
+- Each change of speed while behind gets an estimate of its own, and the five seconds until the next one start again. A call brings no estimate of its own, so a called member's WAIT changes at their next `catch_up`.
 - A gathering ends by itself after four hours, or sooner if memory runs out, even during a prayer. Once it has ended it can't begin again, but any member may still hear it until the relay stops.
 - A member has one connection at a time, and a new one replaces the old. Once they've joined, it may stay silent for any length of time.
 - In `TOKENS`, a name ends at its entry's first colon, so a token may hold colons. An entry whose name and token are swapped is caught only if the name isn't fit to be a token, as when it's under 16 bytes.

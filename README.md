@@ -84,7 +84,7 @@ The relay knows what someone has heard only from their client, so a client has t
 
 ## A distant member
 
-The relay can't tell distance from lateness. A member becomes live when their confirmations come within 0.3 s of the present, so **with a round trip of about 0.3 s or more, a member who has reached the present stays `you behind` until the speaker pauses.** A client that confirms only every 100 ms meets this limit that much sooner.
+The relay can't tell distance from lateness. A member becomes live when their confirmations come within 0.3 s of the present, so **with a round trip of about 0.3 s or more, a member who has reached the present stays `you behind` until the speaker pauses.** The pause has to last somewhat longer than the round trip, and a prayer's silence doesn't count, since it's never trimmed.
 
 Until that pause they're told `catch_up 1 1` or the like, and are passed over in line. They also stay at their chosen speed, such as `play 200`, though new frames come no faster than 100. That's why a client has to slow down. Once they're live, they stay so for as long as they're within a second and a half of the present.
 

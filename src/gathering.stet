@@ -191,6 +191,7 @@ spec fn Gathering.leaves_others_alone(self, earlier: Gathering, name: Str) -> Bo
 
 pub fn Gathering.new(leader: Str, speech_level: Level) -> Gathering {
   claim result.leader == leader and result.speech_level == speech_level
+  claim result.turns.vacated_at == MonotonicTime.distant_past()
 
   Gathering { leader, speech_level }
 }

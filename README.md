@@ -58,7 +58,7 @@ Each message is one line. A frame is 20 ms of sound. Its SAMPLES are 640 bytes i
 
 | The relay sends | Meaning |
 |-|-|
-| `welcome NAME` | The token was good. The next five lines follow it, and each comes again when it changes |
+| `welcome NAME` | The token was good, and any older connection of this member's is replaced. The new one may stay silent for any length of time. The next five lines follow it, and each comes again when it changes |
 | `gathering waiting`, `open` or `ended` | |
 | `prayer on` or `off` | Whether the present moment is marked |
 | `you behind`, `live`, `away` or `finished` | `finished` means that the gathering has ended, and this listener has heard all of it |
@@ -66,7 +66,7 @@ Each message is one line. A frame is 20 ms of sound. Its SAMPLES are 640 bytes i
 | `floor taken NAME`, `kept NAME` or `free` | Whose turn it is at present, or which called member everyone is waiting for |
 | `frame N KIND [NAME SAMPLES]` | Frame N, whose KIND is `speech`, `prayer` or `pause`. Without samples, it's 20 ms of silence |
 | `play N` | The frames after this line go at N percent, so each takes 20 ms × 100 / N to play. A connection starts at 100, and this comes only just before a frame whose speed differs from the last |
-| `catch_up BEHIND WAIT` | Every five seconds while behind, and at once on a change of speed: by how many seconds, and roughly how many it will take to catch up at the chosen speed, or `unknown` |
+| `catch_up BEHIND WAIT` | Every five seconds while behind, and at once on a change of speed: by how many seconds, and roughly how many it will take to catch up at the chosen speed, or `unknown`. BEHIND counts 20 ms for each frame, at any speed. After the end, WAIT is the time that's left to listen |
 | `refused WHY` | A command did nothing: `behind`, `not_your_turn`, `too_fast`, `full`, `not_leader`, `not_open`, `not_here`, `too_soon`, `already_begun`, `not_sent`, `bad_speed` or `replaced`. A command that works has no reply of its own |
 | `bye WHY` | The connection is closing: `bad_token`, `bad_line`, `not_sent`, `replaced`, `try_later` or `stopping` |
 
@@ -89,6 +89,8 @@ The relay can't tell distance from lateness. A member becomes live when their co
 Until that pause they're told `catch_up 1 1` or the like, and are passed over in line. They also stay at their chosen speed, such as `play 200`, though new frames come no faster than 100. That's why a client has to slow down. Once they're live, they stay so for as long as they're within a second and a half of the present.
 
 ## Taking turns
+
+One person speaks at a time, and the leader needs a turn too. Stepping away, hanging up or reconnecting gives up a turn, a call or a place in line, but never a place in the recording.
 
 A free floor goes to the first live member in line, and **waits for them until they've heard the last word.** Everyone sees `floor free` meanwhile, and `next` doesn't shorten the wait, though a call still comes first. Someone who is behind, or falls behind during the wait, is passed over and keeps their place. So a connection that freezes holds up the line for about a second and a half after the last word has had time to play.
 
@@ -115,6 +117,14 @@ While a speaker's connection is frozen, the relay records silence, which they th
 - **After a longer one, the speaker is told `you behind`.** All that they said during the freeze is `refused behind`, and so is what they say until they're told `you live`. None of it is saved for later, so they have to say it again. Catching up takes about a second, or longer during a prayer, whose silence is never trimmed.
 - If only their sending stalls for that long, their confirmations arrive among their words, and make them live partway through. Then up to two seconds from the middle of what they said enter late, and the rest is `refused behind` or `refused too_fast`.
 - They keep their turn, unless they fall more than ten seconds behind.
+
+## Limits
+
+- If the leader's `pray` is held up on its way, the time before it arrives isn't marked. It's an ordinary pause, and can be trimmed.
+- A member's devices share one place, and nobody can go back to hear something again. A device that's left playing uses up that place.
+- Only the speaker is told of `refused full`. The others just hear silence.
+- If a name and its token are swapped in `TOKENS`, a name of 16 bytes or more becomes a token, and anyone who knows it can join. The real token is then shown to the others as a name.
+- A gathering ends by itself after four hours, even during a prayer. Once it has ended it can't begin again, but any member may still hear it until the relay stops.
 
 ## What's proved
 

@@ -53,6 +53,15 @@ test "a bad line closes the connection, before joining or after" {
   })
 }
 
+test "white space around a line's words doesn't matter, but their case does, and one join is all" {
+  with_relay(() => {
+    expect send("ann", "  join\tsecret-token-of-ann \r\n").starts_with("welcome ann\n")
+    expect send("ann", " hand \r\n") == "hand up\n"
+    reply = write_bytes("ann", each("DONE\n", "join secret-token-of-ann\n"), 1s)
+    expect reply.bytes() == "bye bad_line\n" and reply.is_closed()
+  })
+}
+
 test "the relay won't start with a leader who isn't a member" {
   scenarios.run(main, autostart: false, settings: [tokens], () => {
     started = scenarios.run_command("--listen 127.0.0.1:8090 --leader eve")
@@ -287,6 +296,16 @@ test "a higher speech level makes a noisy room's hum a pause" {
   })
 }
 
+test "the relay starts only with a speech level from 1 to 32,767" {
+  (level, is_valid) = each((0, false), (1, true), (32_767, true), (32_768, false))
+  scenarios.run(main, autostart: false, settings: ["TOKENS=lee:0123456789abcdef"], () => {
+    relay = scenarios.start_command("--listen 127.0.0.1:8090 --leader lee --speech-level {level}")
+    _ = relay.wait_for_exit(100ms)
+    expect relay.stdout().contains("listening on") == is_valid
+    expect relay.exit_code() == if is_valid { none } else { 2 }
+  })
+}
+
 // ## Choosing a speed
 
 test "a speed is from 100 to 200, and may be chosen at any time" {
@@ -354,10 +373,14 @@ fn Seat.exchange(edit self, text: Str) {
 type Circle { seats: List<Seat> }
 
 // Ann, Bob and Cy join before Lee begins. Dee never joins.
-fn Circle.begin() -> Circle {
+fn Circle.before_begin() -> Circle {
   present = members[..4]
   for name in present { _ = join(name) }
-  var circle = Circle { seats: present.map(name => Seat { connection: name }) }
+  Circle { seats: present.map(name => Seat { connection: name }) }
+}
+
+fn Circle.begin() -> Circle {
+  var circle = Circle.before_begin()
   circle.send("lee", "begin\n")
   circle
 }
@@ -574,6 +597,84 @@ test "a member who hangs up just as they're called on doesn't hold the floor" {
   })
 }
 
+// ## Hands, and commands that find nothing to do
+
+test "hands that are raised before the gathering begins wait for it, in order" {
+  with_relay(() => {
+    var circle = Circle.before_begin()
+    for name in ["bob", "ann"] {
+      circle.send(name, "hand\n")
+      circle.expect_only(name, ["hand up"])
+    }
+
+    circle.send("bob", voice_line(1000))
+    circle.expect_only("bob", ["refused not_open"])
+    circle.send("lee", "begin\n")
+    for name in members[..4] {
+      expect circle.notices(name).filter(line => line.starts_with("floor ")) == ["floor taken bob"]
+    }
+
+    circle.send("bob", "done\n")
+    circle.expect_floor("taken ann", hand_down: "ann")
+  })
+}
+
+test "a member who raises her hand while she's away is passed over, and keeps her place" {
+  with_relay(() => {
+    var circle = Circle.begin()
+    for (line, reply) in [
+      ("away\n", "you away"),
+      ("hand\n", "hand up"),
+      (voice_line(1000), "refused behind"),
+    ] {
+      circle.send("ann", line)
+      circle.expect_only("ann", [reply])
+    }
+
+    circle.send("bob", "hand\n")
+    expect circle.notices("cy") == ["floor taken bob"]
+    circle.send("cy", "hand\n")
+    circle.expect_only("cy", ["hand up"])
+    circle.send("ann", "back\n")
+    circle.pass(1.2s)
+    expect circle.notices("ann").last() == "you live"
+    circle.send("bob", "done\n")
+    circle.expect_floor("taken ann", hand_down: "ann")
+  })
+}
+
+test "a command that finds nothing to do isn't refused, and tells nobody anything" {
+  with_relay(() => {
+    var circle = Circle.begin()
+    circle.send("ann", "back\ndone\n")
+    circle.expect_only("ann", [])
+    for line in ["amen\n", "next\n", "pray\n", "pray\n", "amen\n"] {
+      tasks.each(edit circle.seats, (at, seat) => seat.exchange(if at == 0 { line } else { "" }))
+    }
+
+    circle.pass(500ms)
+    for name in ["lee", "ann"] { expect circle.notices(name) == ["prayer on", "prayer off"] }
+  })
+}
+
+test "the end closes a prayer, a turn and the line, and nothing opens them again" {
+  with_relay(() => {
+    var circle = Circle.begin()
+    for name in ["ann", "bob"] { circle.send(name, "hand\n") }
+    circle.send("lee", "pray\n")
+    since = checkpoint()
+    circle.send("lee", "end\n")
+    expect checkpoint().at - since.at <= 1000
+    expect circle.notices("bob").sorted()
+      == ["floor free", "gathering ended", "hand down", "prayer off", "you finished"]
+
+    circle.send("ann", voice_line(1000) + "hand\ndone\n")
+    circle.expect_only("ann", ["refused not_open", "refused not_open"])
+    circle.send("lee", "begin\n")
+    circle.expect_only("lee", ["refused already_begun"])
+  })
+}
+
 // ## A `next` that comes too soon
 
 test "a next that races with the end of a turn leaves the following member their turn" {
@@ -697,6 +798,26 @@ test "the leader can join and reconnect with a phrase in one word, or with the l
 
     // The line has room for any frame's number.
     expect send("phone", "join {token} {1 << 56}\r\n") == "bye not_sent\n"
+  })
+}
+
+test "a member's two tokens share one place, which an older frame's number doesn't take back" {
+  with_tokens("lee:secret-token-of-lee,ann:secret-token-of-ann,ann:a-second-token-of-ann", _ => {
+    begin_in_prayer()
+    wait(2s)
+    _ = join("ann")
+    _ = send("ann", "heard 29\n")
+    lines = send("tablet", "join a-second-token-of-ann 9\n")
+    expect lines.starts_with("welcome ann\n")
+    expect lines.lines().first_where(line => line.starts_with("frame ")) == "frame 30 prayer"
+    expect receive("ann").ends_with("bye replaced\n")
+  })
+}
+
+test "the relay won't start with one token for two members, and doesn't print it" {
+  with_tokens("lee:0123456789abcdef,ann:0123456789abcdef", relay => {
+    expect relay.exit_code() == 2 and relay.stdout() == ""
+    expect not relay.stderr().contains("0123456789abcdef")
   })
 }
 

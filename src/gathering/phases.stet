@@ -1,0 +1,51 @@
+// How the gathering begins, keeps time and ends.
+part of gathering
+
+// A gathering ends by itself at this length, which bounds the relay's memory.
+const max_frames = 4h / sound.frame_duration
+
+// A time on the clock, and the number of the first frame that was recorded after it.
+data Cue { at: MonotonicTime, frame: Size }
+
+// Whether the frames since a cue take at least as long to play as the clock took to reach `until`.
+// Only the gathering's four hours can cut that short.
+spec fn Gathering.covers(self, cue: Cue, until: MonotonicTime) -> Bool {
+  cue.frame <= @recorded.size()
+    and (20ms * (@recorded.size() - cue.frame) >= until - cue.at or 20ms * @recorded.size() >= 4h)
+}
+
+fn Gathering.phase(self) -> Phase {
+  claim result == if 20ms * @recorded.size() < 4h { @declared_phase } else { :ended }
+
+  if @recorded.size() >= max_frames { :ended } else { @declared_phase }
+}
+
+fn record_silence(edit recorded: Recording, count: Size, is_marked: Bool) {
+  claim recorded.continues(old recorded)
+  claim recorded.size() == max(old recorded.size(), min(old recorded.size() + count, max_frames))
+  claim every number in old recorded.size()..recorded.size() {
+    recorded.frame(number).voice is none and recorded.frame(number).is_marked == is_marked
+  }
+
+  for _ in 0..min(count, max_frames - recorded.size()) {
+    recorded.append(Frame { voice: none, is_marked })
+  }
+}
+
+// ## Running out of memory
+
+pub fn Gathering.next_growth(self) -> Int { @recorded.next_growth() }
+
+// Ends an open gathering at its last frame, as four hours do, and returns whether it was open.
+// Unlike `end` it records nothing, so it needs no memory.
+pub fn Gathering.cut_short(edit self) -> Bool {
+  claim result == ((old self).phase() is :open)
+  claim identical(self, Gathering {
+    ..old self,
+    declared_phase: if result { :ended } else { old @declared_phase },
+  })
+
+  if @phase() is not :open { return false }
+  @declared_phase = :ended
+  true
+}

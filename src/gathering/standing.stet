@@ -1,0 +1,51 @@
+// How far behind a member is, and what follows from that.
+part of gathering
+
+// How far behind a member is. Every frame from their place on counts, except their own voice.
+spec fn Gathering.frames_behind(self, name: Str) -> Int {
+  @recorded.count_of_others(@members.at(name).place.position(), name)
+}
+
+spec fn Gathering.time_behind(self, name: Str) -> Duration {
+  sound.frame_duration * @frames_behind(name)
+}
+
+spec fn Gathering.counts_as_live(self, name: Str) -> Bool {
+  member = @members.at(name)
+  not member.is_away and @time_behind(name) <= if member.place.has_caught_up { 1.5s } else { 300ms }
+}
+
+spec fn has_heard_the_others(listener: Place, recorded: Recording, name: Str) -> Bool {
+  every number in listener.position()..recorded.size() {
+    if recorded.frame(number).holds_speech() { recorded.frame(number).is_from(name) }
+  }
+}
+
+fn Gathering.lag(self, name: Str) -> Int {
+  claim result == @frames_behind(name)
+
+  @members.at(name).place.lag(@recorded, name)
+}
+
+fn Member.is_live(self, recorded: Recording, name: Str) -> Bool {
+  not @is_away and @place.is_live(recorded, name)
+}
+
+fn Gathering.standing(self, name: Str) -> Standing {
+  claim (result is :live | :finished) == @counts_as_live(name)
+
+  member = @members.at(name)
+  if member.is_away { return :away }
+  if @phase() is :ended and member.place.lag(@recorded, name) == 0 { return :finished }
+  if member.place.is_live(@recorded, name) { :live } else { :behind }
+}
+
+fn Gathering.catch_up(self, name: Str) -> Estimate? {
+  if @standing(name) is not :behind { return none }
+
+  // While everyone waits for this member there's only a pause to add, unless it's marked.
+  is_awaited = @turns.called?.name == name and not @is_praying
+  frames_left = if @phase() is :ended or is_awaited { 0 } else { max_frames - @recorded.size() }
+  member = @members.at(name)
+  estimate.catching_up(member.place, @recorded, name, member.chosen_speed, frames_left)
+}

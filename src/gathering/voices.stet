@@ -1,0 +1,48 @@
+// Whose voice enters the gathering, and how it's recorded.
+part of gathering
+
+spec fn Gathering.is_hearing_the_present(self, name: Str) -> Bool {
+  @members.get(name) is some(member)
+    and not member.is_away
+    and @time_behind(name) <= 1.5s
+    and has_heard_the_others(member.place, @recorded, name)
+}
+
+spec fn Gathering.may_speak(self, name: Str, now: MonotonicTime) -> Bool {
+  @phase() is :open
+    and @turns.speaker == name
+    and @counts_as_live(name)
+    and @timekeeper.is_within_pace(now)
+}
+
+spec fn Gathering.has_just_recorded(self, earlier: Gathering, name: Str, samples: Samples) -> Bool {
+  @recorded.size() == earlier.recorded.size() + 1
+    and @recorded.frame(earlier.recorded.size()).voice is some(voice)
+    and voice.speaker == name
+    and voice.samples.value == samples
+}
+
+fn Gathering.speak(edit self, name: Str, samples: Samples, now: MonotonicTime) fails Refusal {
+  claim if @members.has(name) { succeeds == (old self).may_speak(name, now) }
+  claim if succeeds { @has_just_recorded(old self, name, samples) }
+  claim if @members.has(name) { @frames_behind(name) == (old self).frames_behind(name) }
+  claim @is_praying == old @is_praying
+  claim if succeeds and @is_praying {
+    @has_added_cue(old self, now)
+  } else {
+    @prayer_cues == old @prayer_cues
+  }
+
+  if @phase() is not :open { fail :not_open }
+  if @standing(name) is not :live { fail :behind }
+  if @turns.speaker != name { fail :not_your_turn }
+  if not @timekeeper.admit_voice(now) { fail :too_fast }
+  if @is_praying { @timekeeper.forget_lead(now) }
+
+  holds_speech = sound.holds_speech(samples, @speech_level)
+  voice = Voice { speaker: name, samples: Frozen.of(samples), holds_speech }
+  @recorded.append(Frame { voice, is_marked: @is_praying })
+  if @is_praying {
+    @prayer_cues = proof_only(@prayer_cues + [Cue { at: now, frame: @recorded.size() }])
+  }
+}

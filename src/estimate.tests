@@ -10,7 +10,7 @@ test "in a gathering that keeps its rhythm, the estimate is right to within a se
 
   while not listener.is_live(recorded, "ann") {
     _ = listener.advance(recorded, "ann", 100, 1s)
-    if listener.unconfirmed.first() is some(sent) { expect listener.confirm(sent.number) }
+    if listener.unconfirmed.first() is some(sent) { listener.confirm(sent.number) }
     recorded.append(frame_of(sentence[recorded.size() % sentence.size]))
     elapsed += 20ms
   }
@@ -60,7 +60,7 @@ test "at any speed, the estimate is right to within one round of talk and prayer
 
   while not listener.is_live(recorded, "ann") {
     for sent in listener.advance(recorded, "ann", speed, 20ms) {
-      expect listener.confirm(sent.number)
+      listener.confirm(sent.number)
       elapsed += 20ms * 100 / sent.speed
     }
 

@@ -211,19 +211,23 @@ fn skip_from(recorded: Recording, start: Size, name: Str, is_live: Bool) -> Size
   next
 }
 
-// Notes that the listener has heard frame `last_heard`, and those that were sent before it. Returns
-// false if they haven't been sent that far.
-pub fn Place.confirm(edit self, last_heard: Size) -> Bool {
-  claim result == (last_heard < old @next)
-  claim @next == old @next and @position() >= old @position()
-  claim every sent: SentFrame {
-    @unconfirmed.has(sent)
-      == ((old @unconfirmed).has(sent) and (sent.number > last_heard or not result))
-  }
+// Whether a frame has been sent or skipped, so that the listener may confirm it.
+pub fn Place.has_passed(self, number: Size) -> Bool { number < @next }
 
-  if last_heard >= @next { return false }
+// Whether all that has changed is that the frames up to `last_heard` now count as heard.
+pub spec fn Place.has_confirmed(self, earlier: Place, last_heard: Int) -> Bool {
+  @next == earlier.next and @has_caught_up == earlier.has_caught_up and every sent: SentFrame {
+    @unconfirmed.has(sent) == (earlier.unconfirmed.has(sent) and sent.number > last_heard)
+  }
+}
+
+// Notes that the listener has heard frame `last_heard`, and those that were sent before it.
+pub fn Place.confirm(edit self, last_heard: Size) {
+  require @has_passed(last_heard)
+
+  claim @has_confirmed(old self, last_heard) and @position() >= old @position()
+
   @unconfirmed.retain(sent => sent.number > last_heard)
-  true
 }
 
 // Goes back to the first frame that wasn't confirmed, since the rest went with a lost connection.

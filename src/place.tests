@@ -25,8 +25,10 @@ test "a listener is live only once they've heard what was sent" {
   recorded = recording_of("S".repeat(40))
   var place = Place.at_start()
   expect place.send(recorded, "ann", 1s) == numbers(0, 40)
-  expect place.confirm(23) and not place.is_live(recorded, "ann")
-  expect place.confirm(24) and place.is_live(recorded, "ann")
+  place.confirm(23)
+  expect not place.is_live(recorded, "ann")
+  place.confirm(24)
+  expect place.is_live(recorded, "ann")
 }
 
 test "a live listener hears a whole pause, until they trail by over a second and a half" {
@@ -42,9 +44,9 @@ test "only a second of sound is sent ahead, and only what was sent can be confir
   recorded = recording_of("S".repeat(200))
   var place = Place.at_start()
   expect place.send(recorded, "ann", 20s) == numbers(0, 50)
-  expect not place.confirm(50)
+  expect place.has_passed(49) and not place.has_passed(50)
   expect place.send(recorded, "ann", 20s).is_empty()
-  expect place.confirm(2)
+  place.confirm(2)
   expect place.send(recorded, "ann", 20s) == numbers(50, 53)
 }
 
@@ -97,7 +99,7 @@ fn Player.play(edit self, count: Int) {
   for _ in 0..min(count, @buffer.size) {
     number = @buffer.remove(0)
     @played.push(number)
-    expect @place.confirm(number)
+    @place.confirm(number)
   }
 }
 

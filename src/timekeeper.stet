@@ -26,7 +26,11 @@ pub spec fn Timekeeper.is_within_pace(self, now: MonotonicTime) -> Bool {
 
 // Accounts for one frame of a voice, or returns false if it's coming too fast.
 pub fn Timekeeper.admit_voice(edit self, now: MonotonicTime) -> Bool {
-  if @allowance.try_take(voice_pace, now) is not :allowed { return false }
+  claim result or identical(self, old self)
+
+  var allowance = @allowance
+  if allowance.try_take(voice_pace, now) is not :allowed { return false }
+  @allowance = allowance
   @recorded_until += frame_duration
   @expects_voice = true
   true

@@ -20,6 +20,22 @@ spec fn Gathering.leaves_others_alone(self, earlier: Gathering, name: Str) -> Bo
   }
 }
 
+// A command touches only its own member, and gains them no time. They're away from `away` until
+// `back`, and their speed is the last one that they asked for.
+spec fn Gathering.members_follow(self, earlier: Gathering, name: Str, command: Command) -> Bool {
+  member = @members.at(name)
+  before = earlier.members.at(name)
+  @leaves_others_alone(earlier, name) and match command {
+    :away => member == Member { ..before, is_away: true }
+    :back => member == Member { ..before, is_away: false }
+    :speed(percent) => member.chosen_speed == percent
+      and member == Member { ..before, chosen_speed: member.chosen_speed }
+    :heard(number) => member.place.has_confirmed(before.place, number)
+      and member == Member { ..before, place: member.place }
+    :voice(_) | :hand | :done | :lead(_) => member == before
+  }
+}
+
 // A member who has been here before resumes where they left off. `last_heard` stands in for any
 // confirmation that was lost with their last connection.
 pub fn Gathering.join(edit self, name: Str, now: MonotonicTime, last_heard: Size? = none) -> Session
@@ -61,7 +77,10 @@ pub fn Gathering.join(edit self, name: Str, now: MonotonicTime, last_heard: Size
   }
 
   edit member = @members.get_or_insert(name, Member { busy_until: now })
-  if last_heard is some(number) and not member.place.confirm(number) { fail :not_sent }
+  if last_heard is some(number) {
+    if not member.place.has_passed(number) { fail :not_sent }
+    member.place.confirm(number)
+  }
 
   // The frames that went with the last connection are sent again, and don't count twice.
   member.busy_until -= place.playing_time(member.place.unconfirmed)

@@ -14,10 +14,31 @@ spec fn Gathering.covers(self, cue: Cue, until: MonotonicTime) -> Bool {
     and (20ms * (@recorded.size() - cue.frame) >= until - cue.at or 20ms * @recorded.size() >= 4h)
 }
 
+// Of the commands, only `begin` and `end` change the phase.
+spec fn Gathering.phase_follows(
+  self,
+  earlier: Gathering,
+  command: Command,
+  now: MonotonicTime,
+) -> Bool {
+  match command {
+    :lead(:begin) => @declared_phase is :open and @began_at == now
+    :lead(:end) => @declared_phase is :ended and @began_at == earlier.began_at
+    else => @declared_phase == earlier.declared_phase and @began_at == earlier.began_at
+  }
+}
+
 fn Gathering.phase(self) -> Phase {
   claim result == if 20ms * @recorded.size() < 4h { @declared_phase } else { :ended }
 
   if @recorded.size() >= max_frames { :ended } else { @declared_phase }
+}
+
+fn Gathering.begin(edit self, now: MonotonicTime) fails Refusal {
+  if @phase() is not :waiting { fail :already_begun }
+  @declared_phase = :open
+  @timekeeper = Timekeeper.new(now)
+  @began_at = proof_only(now)
 }
 
 fn record_silence(edit recorded: Recording, count: Size, is_marked: Bool) {

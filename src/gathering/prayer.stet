@@ -1,6 +1,25 @@
 // The silences that the leader marks for prayer.
 part of gathering
 
+// A prayer lasts from `pray` until `amen` or the end.
+//
+// **A marked silence is never shortened.** When a prayer ends, its frames cover all the time since
+// `pray`. They also cover the time since each voice in it, so a burst can't stand in for silence.
+spec fn Gathering.prayer_follows(
+  self,
+  earlier: Gathering,
+  command: Command,
+  now: MonotonicTime,
+) -> Bool {
+  match command {
+    :lead(:pray) => @is_praying and @has_added_cue(earlier, now)
+    :voice(_) if earlier.is_praying => @is_praying and @has_added_cue(earlier, now)
+    :lead(:amen | :end) => not @is_praying
+      and every cue in earlier.prayer_cues { @is_marked_from(cue, until: now) }
+    else => @is_praying == earlier.is_praying and @prayer_cues == earlier.prayer_cues
+  }
+}
+
 spec fn Gathering.is_marked_from(self, cue: Cue, until: MonotonicTime) -> Bool {
   @covers(cue, until)
     and every number in cue.frame..@recorded.size() { @recorded.frame(number).is_marked }
@@ -8,6 +27,16 @@ spec fn Gathering.is_marked_from(self, cue: Cue, until: MonotonicTime) -> Bool {
 
 spec fn Gathering.has_added_cue(self, earlier: Gathering, now: MonotonicTime) -> Bool {
   @prayer_cues == earlier.prayer_cues + [Cue { at: now, frame: @recorded.size() }]
+}
+
+fn Gathering.begin_prayer(edit self, now: MonotonicTime) {
+  proved require @declared_phase is :open
+
+  claim @has_added_cue(old self, now)
+
+  @timekeeper.forget_lead(now)
+  @is_praying = true
+  @prayer_cues = proof_only(@prayer_cues + [Cue { at: now, frame: @recorded.size() }])
 }
 
 fn Gathering.end_prayer(edit self, now: MonotonicTime) {

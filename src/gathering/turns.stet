@@ -12,11 +12,45 @@ spec fn Gathering.is_ready(self, name: Str) -> Bool {
   @counts_as_live(name) and has_heard_the_others(@members.at(name).place, @recorded, name)
 }
 
-// Calling on the speaker changes nothing, and calling again doesn't make the wait any longer.
+// Only the leader's `next` and `call` touch anyone else's turn, and only the leader's hand goes
+// ahead of them.
+spec fn Gathering.turns_follow(
+  self,
+  earlier: Gathering,
+  name: Str,
+  command: Command,
+  now: MonotonicTime,
+) -> Bool {
+  before = earlier.turns
+  match command {
+    :hand => @turns.has_lined_up(before, name, goes_first: name == @leader)
+      and @turns.vacated_at == before.vacated_at
+    :away | :done => @turns.has_let_go(before, name) and @turns.has_timed_vacancy(before, now)
+    :lead(:next) => @turns.speaker is none
+      and @turns.called is none
+      and @turns.hands == before.hands
+      and @turns.vacated_at == before.vacated_at
+    :lead(:call(called)) => @has_called_on(before, called)
+    else => @turns == before
+  }
+}
+
+// **`next` is refused for a second after a turn or a call has ended by itself.**
+spec fn Gathering.is_too_soon(self, now: MonotonicTime) -> Bool { now - @turns.vacated_at < 1s }
+
+fn Gathering.skip_to_next(edit self, now: MonotonicTime) fails Refusal {
+  if now - @turns.vacated_at < next_delay { fail :too_soon }
+  @turns.move_on()
+}
+
+// **A call leaves the line as it was,** apart from anyone to whom it gives the floor. Calling on
+// the speaker changes nothing, and calling again doesn't make the wait any longer.
 spec fn Gathering.has_called_on(self, earlier: Floor, name: Str) -> Bool {
   if earlier.speaker == name { return @turns == earlier }
 
   @turns.has_gone_to(earlier, name, @is_ready(name))
+    and @turns.hands == earlier.hands.filter(hand => @turns.speaker != hand)
+    and @turns.vacated_at == earlier.vacated_at
     and if @turns.called is some(called) {
       if earlier.called?.name == name {
         earlier.called == called
@@ -24,6 +58,14 @@ spec fn Gathering.has_called_on(self, earlier: Floor, name: Str) -> Bool {
         called.least_lag == @frames_behind(name)
       }
     }
+}
+
+fn Gathering.call_on(edit self, name: Str) fails Refusal {
+  claim if succeeds { @has_called_on(old @turns, name) }
+
+  if not @is_here(name) { fail :not_here }
+  @turns.call_on(name, @lag(name))
+  @offer_floor()
 }
 
 // A speaker keeps their turn until they're over ten seconds behind, and a member who has been

@@ -8,11 +8,24 @@ spec fn Gathering.is_hearing_the_present(self, name: Str) -> Bool {
     and has_heard_the_others(member.place, @recorded, name)
 }
 
+// **No word is lost.** A voice enters exactly if it's in turn, live and within its pace.
 spec fn Gathering.may_speak(self, name: Str, now: MonotonicTime) -> Bool {
   @phase() is :open
     and @turns.speaker == name
     and @counts_as_live(name)
     and @timekeeper.is_within_pace(now)
+}
+
+// Only a voice, or the end of a prayer, gives the others more to hear.
+spec fn Gathering.recording_follows(self, earlier: Gathering, name: Str, command: Command) -> Bool {
+  match command {
+    // **A member's own voice never puts them behind.**
+    :voice(samples) => @has_just_recorded(earlier, name, samples)
+      and @time_behind(name) == earlier.time_behind(name)
+      and @counts_as_live(name)
+    :lead(:amen | :end) if earlier.is_praying => true
+    else => @recorded.size() == earlier.recorded.size()
+  }
 }
 
 spec fn Gathering.has_just_recorded(self, earlier: Gathering, name: Str, samples: Samples) -> Bool {
@@ -24,7 +37,12 @@ spec fn Gathering.has_just_recorded(self, earlier: Gathering, name: Str, samples
 
 fn Gathering.speak(edit self, name: Str, samples: Samples, now: MonotonicTime) fails Refusal {
   claim if @members.has(name) { succeeds == (old self).may_speak(name, now) }
-  claim if succeeds { @has_just_recorded(old self, name, samples) }
+  claim if succeeds {
+    @has_just_recorded(old self, name, samples)
+  } else {
+    identical(self, old self)
+  }
+
   claim if @members.has(name) { @frames_behind(name) == (old self).frames_behind(name) }
   claim @is_praying == old @is_praying
   claim if succeeds and @is_praying {

@@ -120,17 +120,20 @@ pub fn Place.advance(
     if is_owed(recorded.frame(number), name) { includes(result, number) }
   }
 
-  // Nor is one held back, unless the listener has been sent all that they can take. Only a pause
-  // that's still going on may wait, and only for a listener who is behind.
+  // Nothing is held back, unless the listener has been sent all that they can take. Only the newest
+  // 100 ms of a pause that's still going on may wait, and only for a listener who is behind.
   claim if micros_to_play(result) + 20_000 <= allowance.micros()
       and @unconfirmed.size < max_unconfirmed {
-    every number in @next..recorded.size() {
+    @next >= recorded.size() - 5 and every number in @next..recorded.size() {
       recorded.frame(number).is_pause() and not (old self).counts_as_live(recorded, name)
     }
   }
 
+  // Nobody is sent more than they can take, or their own voice.
   claim result.is_empty() or micros_to_play(result) <= allowance.micros()
   claim every sent in result { not recorded.frame(sent.number).is_from(name) }
+
+  // A listener has caught up if they were live, or are now within 0.3 s of the present.
   claim @has_caught_up
     == ((old self).counts_as_live(recorded, name)
       or recorded.count_of_others(@position(), name) <= 15)
@@ -142,17 +145,12 @@ pub fn Place.advance(
     }
   }
 
-  // For any other, just the middle of each long pause is, and at most the newest 100 ms wait.
+  // For any other, just the middle of each long pause is.
   claim if not (old self).counts_as_live(recorded, name) {
     every number in old @next..@next {
       includes(result, number)
         == not (recorded.frame(number).is_from(name) or recorded.is_deep_in_pause(number))
     }
-  }
-
-  claim if micros_to_play(result) + 20_000 <= allowance.micros()
-      and @unconfirmed.size < max_unconfirmed {
-    @next >= recorded.size() - 5
   }
 
   // **Only a listener who is still behind is hurried,** and never through a prayer.

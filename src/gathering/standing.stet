@@ -21,6 +21,20 @@ spec fn has_heard_the_others(listener: Place, recorded: Recording, name: Str) ->
   }
 }
 
+// What a listener is told goes by how far behind they are. One who was live, or whom a delivery
+// brings to the present, is allowed a second and a half from then on, so nobody is told that
+// they're live and then held to less.
+spec fn Gathering.has_told_standing(self, earlier: Gathering, name: Str, latest: Update) -> Bool {
+  member = @members.at(name)
+  (if latest.view.standing is :live { member.place.has_caught_up })
+    and (if latest.catch_up is some(guess) { guess.behind_by == @time_behind(name) })
+    and if not member.is_away {
+      (latest.view.standing is :behind) == not @counts_as_live(name)
+        and member.place.has_caught_up
+          == (earlier.counts_as_live(name) or @time_behind(name) <= 300ms)
+    }
+}
+
 fn Gathering.lag(self, name: Str) -> Int {
   claim result == @frames_behind(name)
 

@@ -12,6 +12,11 @@ spec fn Gathering.is_ready(self, name: Str) -> Bool {
   @counts_as_live(name) and has_heard_the_others(@members.at(name).place, @recorded, name)
 }
 
+// Everyone is told who has the floor, or whom it's kept for.
+spec fn Gathering.has_told_floor(self, view: View) -> Bool {
+  view.speaker == @turns.speaker and view.kept_for == @turns.called?.name
+}
+
 // Only the leader's `next` and `call` touch anyone else's turn, and only the leader's hand goes
 // ahead of them.
 spec fn Gathering.turns_follow(

@@ -1,5 +1,8 @@
-// The gathering that all connections share, and its rules. A change runs on a draft, so one that's
-// refused leaves nothing behind.
+// The gathering that all connections share. A change runs on a draft, so one that's refused leaves
+// nothing behind.
+//
+// Each part holds one subject's code, and its rules as spec functions. This file has the state and
+// the two steps that touch several subjects, and its claims say when each of those rules holds.
 import shared_state { SharedState, Table, Visitor }
 import ./estimate { Estimate }
 import ./floor { Floor, Invitation }
@@ -44,83 +47,45 @@ pub type Gathering {
   members: Table<Text, Member> = Table(),
   turns: Floor = Floor.new(),
 }
-  // What has been said is never changed or lost.
-  claim every method { @recorded.continues(old @recorded) }
-
-  // Nothing moves a listener on but sending them frames, or takes them back but joining again.
-  claim every method except [deliver, join] {
-    every name: Text { @next_for(name) == (old self).next_for(name) }
-  }
-  claim every method except [deliver, join, leave, run] {
-    every name: Text { @members.get(name) == (old @members).get(name) }
-  }
-
-  // Nobody's place is past the present.
-  claim every name: Text { @next_for(name) <= @recorded.size() }
-
   // The leader and the speech level are the ones that the relay was started with.
   claim every method {
     @leader == old @leader and @speech_level == old @speech_level
   }
 
-  // **Speech.** A voice is recorded as holding speech exactly if it reaches the speech level.
-  claim every number in 0..@recorded.size() {
-    if @recorded.frame(number).voice is some(voice) {
-      voice.holds_speech == sound.reaches_level(voice.samples.value, @speech_level)
-    }
+  // Members
+  claim every method except [deliver, join, leave, run] {
+    every name: Text { @members.get(name) == (old @members).get(name) }
   }
 
-  // **Marks.** A frame is marked exactly if it's recorded during a prayer.
-  claim every method {
-    every number in old @recorded.size()..@recorded.size() {
-      @recorded.frame(number).is_marked == old @is_praying
-    }
-  }
-
-  // Only a command begins or ends a prayer, and none comes before the gathering.
-  claim every method except [run, speak, follow, begin_prayer, end_prayer] {
-    @is_praying == old @is_praying and @prayer_cues == old @prayer_cues
-  }
-  claim if @is_praying { @declared_phase is not :waiting } else { @prayer_cues.is_empty() }
-
-  // Whatever time has been accounted for since a cue has been recorded, and marked.
-  claim every cue in @prayer_cues { @is_marked_from(cue, until: @timekeeper.recorded_until) }
-
-  // The same goes for all the time since `begin`, marked or not.
-  claim @covers(Cue { at: @began_at, frame: 0 }, until: @timekeeper.recorded_until)
-  claim every method except [run, follow, begin] { @began_at == old @began_at }
-
-  // **Turns.** Whoever has the floor has heard every word that anyone else has said.
-  claim if @turns.speaker is some(name) {
-    @members.get(name) is some(member) and has_heard_the_others(member.place, @recorded, name)
-  }
-
-  // **Nobody gets the floor ahead of a live member who is before them in line,** unless they've
-  // been called on. `run` says that no command but `call` gives anyone the floor.
-  claim every method except [run, follow, call_on] {
-    every at, name in old @turns.hands {
-      if @turns.speaker == name and old @turns.called?.name != name {
-        every ahead in 0..at { not @counts_as_live((old @turns.hands)[ahead]) }
-      }
-    }
-  }
-
-  claim every name in @turns.hands { @members.has(name) }
-  claim if @turns.called is some(called) { @members.has(called.name) and called.least_lag >= 0 }
-
-  // Only a command begins or ends the gathering, unless its four hours or its memory run out.
+  // Phases. Only a command begins or ends the gathering, unless its four hours or memory run out.
   claim every method except [run, follow, begin, cut_short] {
     @declared_phase == old @declared_phase
   }
+  claim every method except [run, follow, begin] { @began_at == old @began_at }
+  claim @covers_time_since_begin()
 
-  // **No voice from the past.**
-  claim every method {
-    every number in old @recorded.size()..@recorded.size() {
-      if @recorded.frame(number).voice is some(voice) {
-        old @turns.speaker == voice.speaker and (old self).is_hearing_the_present(voice.speaker)
-      }
-    }
+  // Turns
+  claim @speaker_has_heard_the_others() and @only_members_wait()
+  claim every method except [run, follow, call_on] { @has_respected_line(old @turns) }
+
+  // Voices. What has been said is never changed or lost.
+  claim every method { @recorded.continues(old @recorded) }
+  claim every method { @has_no_voice_from_the_past(old self) }
+  claim @judges_speech_by_level()
+
+  // Prayer. Only a command begins or ends one.
+  claim every method except [run, speak, follow, begin_prayer, end_prayer] {
+    @is_praying == old @is_praying and @prayer_cues == old @prayer_cues
   }
+  claim every method { @has_marked_just_prayer(old self) }
+  claim @covers_prayer_so_far()
+
+  // Listening. Nothing moves a listener on but sending them frames, or takes them back but joining
+  // again, and nobody's place is past the present.
+  claim every method except [deliver, join] {
+    every name: Text { @next_for(name) == (old self).next_for(name) }
+  }
+  claim every name: Text { @next_for(name) <= @recorded.size() }
 
 pub fn Gathering.new(leader: Str, speech_level: Level) -> Gathering {
   claim result.leader == leader and result.speech_level == speech_level
@@ -162,7 +127,7 @@ pub fn Gathering.run(edit self, session: Session, command: Command, now: Monoton
   // **A refused command changes nothing.**
   claim if fails { identical(self, old self) }
 
-  // Each part says what any other does to its own subject.
+  // For one that's accepted, each part says what becomes of its own subject.
   claim if succeeds {
     @members_follow(old self, session.name, command)
       and @phase_follows(old self, command, now)
@@ -216,26 +181,8 @@ fn Gathering.follow(edit self, direction: Direction, now: MonotonicTime) fails R
 }
 
 pub fn Gathering.tick(edit self, now: MonotonicTime) {
-  // The floor is passed on at every tick of an open gathering, and at no other.
-  claim match @phase() {
-    :waiting => @turns == old @turns
-    :open => @has_passed_floor(old @turns)
-    :ended => @turns.speaker is none and @turns.called is none and @turns.hands.is_empty()
-  }
-
-  claim if @phase() is :open { @turns.has_timed_vacancy(old @turns, now) }
-
-  // **Nobody speaks ahead of a member who has been called on,** unless they've fallen back by over
-  // ten seconds.
-  claim if old @turns.called is some(called) and @turns.speaker is some(name) {
-    name == called.name or @has_fallen_back(called)
-  }
-
-  // Silence is recorded as it passes: within 200 ms, and never ahead of the clock.
-  claim if @phase() is :open { now - @timekeeper.recorded_until < 200ms }
-  claim if @phase() is :open { now - @began_at < 20ms * @recorded.size() + 200ms }
-  claim 20ms * (@recorded.size() - old @recorded.size())
-    <= max(now - old @timekeeper.recorded_until, 0s)
+  claim @has_kept_time(old self, now)
+  claim @turns_follow_tick(old @turns, now)
 
   if @phase() is :open {
     record_silence(edit @recorded, @timekeeper.take_silence(now), is_marked: @is_praying)

@@ -41,6 +41,7 @@ pub fn Gathering.deliver(edit self, session: Session, now: MonotonicTime) -> Upd
   })
 
   prove as_sent(frames) == to_send
+  prove member.is_away or member.place.has_caught_up == @counts_as_live(session.name)
   Update { view: @view(session.name), catch_up: @catch_up(session.name), frames }
 }
 

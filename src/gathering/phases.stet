@@ -14,6 +14,20 @@ spec fn Gathering.covers(self, cue: Cue, until: MonotonicTime) -> Bool {
     and (20ms * (@recorded.size() - cue.frame) >= until - cue.at or 20ms * @recorded.size() >= 4h)
 }
 
+// Whatever time has been accounted for since `begin` has been recorded.
+spec fn Gathering.covers_time_since_begin(self) -> Bool {
+  @covers(Cue { at: @began_at, frame: 0 }, until: @timekeeper.recorded_until)
+}
+
+// A tick records silence as it passes: within 200 ms, and never ahead of the clock.
+spec fn Gathering.has_kept_time(self, earlier: Gathering, now: MonotonicTime) -> Bool {
+  20ms * (@recorded.size() - earlier.recorded.size())
+      <= max(now - earlier.timekeeper.recorded_until, 0s)
+    and if @phase() is :open {
+      now - @timekeeper.recorded_until < 200ms and now - @began_at < 20ms * @recorded.size() + 200ms
+    }
+}
+
 // Of the commands, only `begin` and `end` change the phase.
 spec fn Gathering.phase_follows(
   self,

@@ -1,6 +1,20 @@
 // The silences that the leader marks for prayer.
 part of gathering
 
+// **Marks.** A frame is marked exactly if it's recorded during a prayer.
+spec fn Gathering.has_marked_just_prayer(self, earlier: Gathering) -> Bool {
+  every number in earlier.recorded.size()..@recorded.size() {
+    @recorded.frame(number).is_marked == earlier.is_praying
+  }
+}
+
+// Whatever time has been accounted for since a cue has been recorded, and marked. Only a prayer has
+// cues, and none comes before the gathering.
+spec fn Gathering.covers_prayer_so_far(self) -> Bool {
+  (if @is_praying { @declared_phase is not :waiting } else { @prayer_cues.is_empty() })
+    and every cue in @prayer_cues { @is_marked_from(cue, until: @timekeeper.recorded_until) }
+}
+
 // A prayer lasts from `pray` until `amen` or the end.
 //
 // **A marked silence is never shortened.** When a prayer ends, its frames cover all the time since

@@ -8,6 +8,30 @@ const max_speaker_lag = 10s / sound.frame_duration
 // For this long after a turn or a call has ended by itself, a `next` may have been meant for it.
 const next_delay = 1s
 
+// ## At all times
+
+// Whoever has the floor has heard every word that anyone else has said.
+spec fn Gathering.speaker_has_heard_the_others(self) -> Bool {
+  if @turns.speaker is some(name) {
+    @members.get(name) is some(member) and has_heard_the_others(member.place, @recorded, name)
+  }
+}
+
+spec fn Gathering.only_members_wait(self) -> Bool {
+  (every name in @turns.hands { @members.has(name) })
+    and if @turns.called is some(called) { @members.has(called.name) and called.least_lag >= 0 }
+}
+
+// **Nobody gets the floor ahead of a live member who is before them in line,** unless they've been
+// called on. `turns_follow` says that no command but `call` gives anyone the floor.
+spec fn Gathering.has_respected_line(self, earlier: Floor) -> Bool {
+  every at, name in earlier.hands {
+    if @turns.speaker == name and earlier.called?.name != name {
+      every ahead in 0..at { not @counts_as_live(earlier.hands[ahead]) }
+    }
+  }
+}
+
 spec fn Gathering.is_ready(self, name: Str) -> Bool {
   @counts_as_live(name) and has_heard_the_others(@members.at(name).place, @recorded, name)
 }
@@ -16,6 +40,8 @@ spec fn Gathering.is_ready(self, name: Str) -> Bool {
 spec fn Gathering.has_told_floor(self, view: View) -> Bool {
   view.speaker == @turns.speaker and view.kept_for == @turns.called?.name
 }
+
+// ## At a command
 
 // Only the leader's `next` and `call` touch anyone else's turn, and only the leader's hand goes
 // ahead of them.
@@ -71,6 +97,25 @@ fn Gathering.call_on(edit self, name: Str) fails Refusal {
   if not @is_here(name) { fail :not_here }
   @turns.call_on(name, @lag(name))
   @offer_floor()
+}
+
+// ## At a tick
+
+// The floor is passed on at every tick of an open gathering, and at no other.
+spec fn Gathering.turns_follow_tick(self, earlier: Floor, now: MonotonicTime) -> Bool {
+  @has_waited_for_called(earlier) and match @phase() {
+    :waiting => @turns == earlier
+    :open => @has_passed_floor(earlier) and @turns.has_timed_vacancy(earlier, now)
+    :ended => @turns.speaker is none and @turns.called is none and @turns.hands.is_empty()
+  }
+}
+
+// **Nobody speaks ahead of a member who has been called on,** unless they've fallen back by over
+// ten seconds.
+spec fn Gathering.has_waited_for_called(self, earlier: Floor) -> Bool {
+  if earlier.called is some(called) and @turns.speaker is some(name) {
+    name == called.name or @has_fallen_back(called)
+  }
 }
 
 // A speaker keeps their turn until they're over ten seconds behind, and a member who has been

@@ -1,6 +1,24 @@
 // Whose voice enters the gathering, and how it's recorded.
 part of gathering
 
+// **Speech.** A voice is recorded as holding speech exactly if it reaches the speech level.
+spec fn Gathering.judges_speech_by_level(self) -> Bool {
+  every number in 0..@recorded.size() {
+    if @recorded.frame(number).voice is some(voice) {
+      voice.holds_speech == sound.reaches_level(voice.samples.value, @speech_level)
+    }
+  }
+}
+
+// **No voice from the past.** Each new voice is the speaker's, who was hearing the present.
+spec fn Gathering.has_no_voice_from_the_past(self, earlier: Gathering) -> Bool {
+  every number in earlier.recorded.size()..@recorded.size() {
+    if @recorded.frame(number).voice is some(voice) {
+      earlier.turns.speaker == voice.speaker and earlier.is_hearing_the_present(voice.speaker)
+    }
+  }
+}
+
 spec fn Gathering.is_hearing_the_present(self, name: Str) -> Bool {
   @members.get(name) is some(member)
     and not member.is_away

@@ -5,7 +5,7 @@
 // the two steps that touch several subjects, and its claims say when each of those rules holds.
 import shared_state { SharedState, Table, Visitor }
 import ./estimate { Estimate }
-import ./floor { Floor, Invitation }
+import ./floor { Floor }
 import ./place { Place, SentFrame }
 import ./recording { Frame, Recording, Voice }
 import ./refusal { Refusal }
@@ -89,7 +89,7 @@ pub type Gathering {
 
 pub fn Gathering.new(leader: Str, speech_level: Level) -> Gathering {
   claim result.leader == leader and result.speech_level == speech_level
-  claim result.turns.vacated_at == MonotonicTime.distant_past()
+  claim result.turns.ended_by_itself_at == MonotonicTime.distant_past()
 
   Gathering { leader, speech_level }
 }
@@ -150,14 +150,14 @@ pub fn Gathering.run(edit self, session: Session, command: Command, now: Monoton
     }
     :away => {
       @members.at_to_edit(name).is_away = true
-      @turns.withdraw(name, now)
+      @turns.give_up_turn_and_place(name, now)
     }
     :back => @members.at_to_edit(name).is_away = false
     :hand => {
       if @phase() is :ended { fail :not_open }
       @turns.raise_hand(name, goes_first: name == @leader)
     }
-    :done => @turns.withdraw(name, now)
+    :done => @turns.give_up_turn_and_place(name, now)
     :lead(direction) => {
       if name != @leader { fail :not_leader }
       @follow(direction, now)

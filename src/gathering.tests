@@ -60,11 +60,15 @@ fn Call.words_heard(self, name: Str) -> List<Size> {
 
 fn Call.view(self, name: Str) -> View { @state.view(name) }
 
+fn Call.speaker_seen_by(self, name: Str) -> Text? {
+  if @view(name).holder is :speaker(speaker) { speaker } else { none }
+}
+
 // Runs a command, and returns who has the floor a moment later.
 fn Call.speaker_after(edit self, name: Str, command: Command) -> Text? {
   @run(name, command)
   @pass(1)
-  @view(name).speaker
+  @speaker_seen_by(name)
 }
 
 // ## Turns
@@ -95,9 +99,9 @@ test "a speaker whose device stops responding loses the floor after ten seconds"
   call.run("bob", :hand)
   call.devices["ann"].is_playing = false
   call.pass(500)
-  expect call.view("bob").speaker == "ann"
+  expect call.speaker_seen_by("bob") == "ann"
   call.pass(1)
-  expect call.view("bob").speaker == "bob"
+  expect call.speaker_seen_by("bob") == "bob"
 }
 
 test "a replaced session can't act, and its end doesn't disturb the new one" {
@@ -107,7 +111,7 @@ test "a replaced session can't act, and its end doesn't disturb the new one" {
   expect call.speaker_after("ann", :hand) == "ann"
   expect call.state.run(replaced, :done, call.now) fails :replaced
   call.state.leave(replaced, call.now)
-  expect call.view("ann").speaker == "ann"
+  expect call.speaker_seen_by("ann") == "ann"
 }
 
 test "a member is here while their newest connection lasts, unless they're away" {
@@ -145,7 +149,7 @@ test "a latecomer hears every word, catches up, and only then may speak" {
   expect call.speaker_after("lee", :done) is none
   call.pass(100)
   expect call.words_heard("ann") == call.words_heard("bob") and call.words_heard("ann").size == 600
-  expect call.view("ann").standing is :live and call.view("ann").speaker == "ann"
+  expect call.view("ann").standing is :live and call.speaker_seen_by("ann") == "ann"
   call.talk("ann", 20)
   call.pass(10)  // Lee trails by the grace period that followed his own last word.
   expect call.words_heard("lee").size == 20
@@ -176,7 +180,7 @@ test "a live listener doesn't get the floor until they've heard the very last wo
 
   call.devices["ann"].is_playing = true
   call.pass(2)
-  expect call.view("ann").speaker == "ann"
+  expect call.speaker_seen_by("ann") == "ann"
 }
 
 test "a speaker who falls behind keeps their turn, but isn't heard until they catch up" {
@@ -211,7 +215,7 @@ test "after the end nobody speaks, and a latecomer still hears it all" {
 test "a member who is called on gets the floor at once, or else when they've heard the last word" {
   var call = Call.begin(["ann", "bob"])
   call.run("lee", :lead(:call("lee")))
-  expect call.view("lee").speaker == "lee"
+  expect call.speaker_seen_by("lee") == "lee"
 
   call.run("bob", :hand)
   call.devices["ann"].is_playing = false
@@ -222,7 +226,7 @@ test "a member who is called on gets the floor at once, or else when they've hea
 
   call.devices["ann"].is_playing = true
   call.pass(10)
-  expect call.view("ann").speaker is none
+  expect call.speaker_seen_by("ann") is none
   call.pass(2)
   call.talk("ann", 5)
   call.pass(10)  // The others trail by the grace period that followed Lee's last word.
@@ -245,12 +249,12 @@ test "a latecomer who is called on has the next turn, once she has heard every w
   time_behind = each(3s, 10s, 30s)
   var call = Call.begin_with_ann_behind(time_behind)
   call.run("lee", :lead(:call("ann")))
-  while call.view("ann").speaker is none {
+  while call.speaker_seen_by("ann") is none {
     expect call.view("ann").has_hand_up
     call.pass(1)
   }
 
-  expect call.view("ann").speaker == "ann" and not call.view("ann").has_hand_up
+  expect call.speaker_seen_by("ann") == "ann" and not call.view("ann").has_hand_up
   expect call.words_heard("ann").size == time_behind / 20ms
   call.talk("ann", 5)
   call.pass(10)
@@ -281,7 +285,7 @@ test "a latecomer gives up a call in the ways that she'd give up a turn" {
   }
 
   call.pass(1)
-  expect call.view("bob").speaker == "bob" and not call.view("ann").has_hand_up
+  expect call.speaker_seen_by("bob") == "bob" and not call.view("ann").has_hand_up
 }
 
 test "a called member whose device stops responding holds up the line for only ten seconds" {
@@ -292,9 +296,9 @@ test "a called member whose device stops responding holds up the line for only t
   call.pass(250)
   call.run("lee", :lead(:call("ann")))
   call.pass(250)
-  expect call.view("bob").speaker is none
+  expect call.speaker_seen_by("bob") is none
   call.pass(1)
-  expect call.view("bob").speaker == "bob" and call.view("ann").has_hand_up
+  expect call.speaker_seen_by("bob") == "bob" and call.view("ann").has_hand_up
 }
 
 test "the ground that a called member has gained doesn't lengthen those ten seconds" {
@@ -312,9 +316,9 @@ test "the ground that a called member has gained doesn't lengthen those ten seco
   expect call.state.lag("ann") < 1000
   call.devices["ann"].is_playing = false
   call.pass(490)
-  expect call.view("bob").speaker is none
+  expect call.speaker_seen_by("bob") is none
   call.pass(20)
-  expect call.view("bob").speaker == "bob"
+  expect call.speaker_seen_by("bob") == "bob"
 }
 
 test "a call that's still waiting ends with the gathering" {
@@ -370,7 +374,7 @@ fn speak_through(freeze: Duration) -> Hiccup {
     }
 
     call.pass(1)
-    expect call.view("lee").speaker == "lee"
+    expect call.speaker_seen_by("lee") == "lee"
     if call.view("lee").standing is :behind { hiccup.was_told_behind = true }
   }
 
@@ -427,9 +431,9 @@ test "a speaker's own voice is no part of the ten seconds that cost them their t
   call.pass(1)
   call.talk("lee", each(50, 600))
   call.pass(499)
-  expect call.view("ann").speaker == "lee"
+  expect call.speaker_seen_by("ann") == "lee"
   call.pass(1)
-  expect call.view("ann").speaker is none
+  expect call.speaker_seen_by("ann") is none
 }
 
 test "a member's own voice, loud or quiet, is in neither figure of their estimate" {
@@ -608,7 +612,7 @@ fn Call.try_to_call(edit self, name: Str) -> Bool {
     return false
   }
 
-  speaker = @view(name).speaker
+  speaker = @speaker_seen_by(name)
   expect not is_away and (speaker is none or speaker == name)
   expect @state.turns.hands == earlier.hands.filter(hand => hand != speaker)
   true
@@ -622,10 +626,10 @@ fn Call.answer_call(edit self, name: Str) {
   if not @try_to_call(name) { return }
   @devices[name].is_playing = true
   for _ in 0..@state.recorded.size() + 50 {
-    if @view(name).speaker is none { @pass(1) }
+    if @speaker_seen_by(name) is none { @pass(1) }
   }
 
-  expect @view(name).speaker == name and @view(name).standing is :live
+  expect @speaker_seen_by(name) == name and @view(name).standing is :live
 }
 
 test "everyone hears every word once and in order, and before they speak" (steps: List<Step>) {
@@ -673,16 +677,11 @@ test "everyone hears every word once and in order, and before they speak" (steps
 type Move = pass(Frames) | freeze | next | call(Person) | own(Person, OwnMove)
 type OwnMove = hand | done | away | back | reconnect | hang_up | stall | resume
 
-// Whoever has a turn or a call.
-fn Call.holder(self) -> Text? {
-  copy @state.turns.speaker else copy @state.turns.called?.name
-}
-
 // Does something other than `next` or `call`, and notes the time if that ends a turn or a call.
 fn Call.watch(edit self, edit stopped_at: MonotonicTime, act: fn(edit Call) fails Refusal) {
-  earlier = @holder()
+  earlier = copy @state.turns.holder.member()
   act(edit self)
-  if earlier is not none and @holder() != earlier { stopped_at = @now }
+  if earlier is not none and @state.turns.holder.member() != earlier { stopped_at = @now }
 }
 
 fn Call.make_move(edit self, name: Str, move: OwnMove) {
@@ -707,9 +706,12 @@ test "however a turn or a call ends by itself, next does nothing for just a seco
       :pass(frames) => for _ in 0..frames {
         call.watch(edit stopped_at, watched => watched.pass(1))
       }
-      :freeze => if call.holder() is some(name) {
+      :freeze => if copy call.state.turns.holder.member() is some(name) {
         call.devices[name].is_playing = false
-        while call.holder() == name { call.watch(edit stopped_at, watched => watched.pass(1)) }
+        while call.state.turns.holder.member() == name {
+          call.watch(edit stopped_at, watched => watched.pass(1))
+        }
+
         call.devices[name].is_playing = true
       }
       :own(person, own) =>
@@ -722,7 +724,7 @@ test "however a turn or a call ends by itself, next does nothing for just a seco
         if call.now - stopped_at < 1s {
           expect refusal == "too_soon" and call.state.turns == earlier
         } else {
-          expect refusal == "" and call.holder() is none
+          expect refusal == "" and call.state.turns.holder is :nobody
         }
       }
     }

@@ -1,6 +1,7 @@
 // The lines that clients send and receive.
 import codec
 import ./estimate { Estimate }
+import ./floor { Holder }
 import ./gathering { Command }
 import ./refusal { Refusal }
 import ./sound { Samples, Speed }
@@ -79,13 +80,16 @@ fn view_lines(view: View) -> List<Text> {
     if view.is_praying { "prayer on\n" } else { "prayer off\n" },
     "you {view.standing.name}\n",
     if view.has_hand_up { "hand up\n" } else { "hand down\n" },
-    floor_line(view),
+    floor_line(view.holder),
   ]
 }
 
-fn floor_line(view: View) -> Text {
-  if view.speaker is some(name) { return "floor taken {name}\n" }
-  if view.kept_for is some(name) { "floor kept {name}\n" } else { "floor free\n" }
+fn floor_line(holder: Holder) -> Text {
+  match holder {
+    :nobody => "floor free\n"
+    :called(name) => "floor kept {name}\n"
+    :speaker(name) => "floor taken {name}\n"
+  }
 }
 
 fn estimate_line(guess: Estimate) -> Text {

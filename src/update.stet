@@ -1,5 +1,6 @@
 // What the relay tells a listener.
 import ./estimate { Estimate }
+import ./floor { Holder }
 import ./recording { Frame }
 import ./sound { Speed }
 
@@ -13,8 +14,7 @@ pub data View {
   phase: Phase,
   is_praying: Bool,
   standing: Standing,
-  speaker: Text?,
-  kept_for: Text?,  // a member who has been called on, and isn't ready yet
+  holder: Holder,
   has_hand_up: Bool,
   chosen_speed: Speed,
 }

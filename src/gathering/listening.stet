@@ -18,7 +18,7 @@ pub fn Gathering.deliver(edit self, session: Session, now: MonotonicTime) -> Upd
       and @has_kept_pace(old self, session.name, latest.frames, now)
       and @has_set_speeds(session.name, latest)
       and @has_told_standing(old self, session.name, latest)
-      and @has_told_floor(latest.view)
+      and latest.view.holder == @turns.holder
   }
 
   if not @is_current(session) { return none }
@@ -155,8 +155,7 @@ fn Gathering.view(self, name: Str) -> View {
     phase: @phase(),
     is_praying: @is_praying and @phase() is :open,
     standing: @standing(name),
-    speaker: @turns.speaker,
-    kept_for: @turns.called?.name,
+    holder: @turns.holder,
     has_hand_up: @turns.hands.has(name),
     chosen_speed: @members.at(name).chosen_speed,
   }

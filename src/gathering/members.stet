@@ -41,7 +41,7 @@ spec fn Gathering.members_follow(self, earlier: Gathering, name: Str, command: C
 pub fn Gathering.join(edit self, name: Str, now: MonotonicTime, last_heard: Size? = none) -> Session
     fails Refusal {
   claim @leaves_others_alone(old self, name)
-  claim @turns.has_timed_vacancy(old @turns, now)
+  claim @turns.has_timed_any_end(old @turns, now)
   claim if succeeds and not (old @members).has(name) { @next_for(name) == 0 }
 
   // A member is let in unless they say that they've heard a frame that they hadn't reached.
@@ -89,7 +89,7 @@ pub fn Gathering.join(edit self, name: Str, now: MonotonicTime, last_heard: Size
   member.is_away = false
   member.chosen_speed = normal_speed
   member.session_count += 1
-  @turns.withdraw(name, now)
+  @turns.give_up_turn_and_place(name, now)
   Session { name, number: member.session_count }
 }
 
@@ -100,7 +100,7 @@ pub fn Gathering.leave(edit self, session: Session, now: MonotonicTime) {
     @turns == old @turns
   }
 
-  claim @turns.has_timed_vacancy(old @turns, now)
+  claim @turns.has_timed_any_end(old @turns, now)
 
   // The end of a replaced connection doesn't disconnect its member.
   claim @leaves_others_alone(old self, session.name)
@@ -113,7 +113,7 @@ pub fn Gathering.leave(edit self, session: Session, now: MonotonicTime) {
 
   if not @is_current(session) { return }
   @members.at_to_edit(session.name).is_connected = false
-  @turns.withdraw(session.name, now)
+  @turns.give_up_turn_and_place(session.name, now)
 }
 
 fn Gathering.is_current(self, session: Session) -> Bool {

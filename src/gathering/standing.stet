@@ -58,8 +58,13 @@ fn Gathering.catch_up(self, name: Str) -> Estimate? {
   if @standing(name) is not :behind { return none }
 
   // While everyone waits for this member there's only a pause to add, unless it's marked.
-  is_awaited = @turns.called?.name == name and not @is_praying
-  frames_left = if @phase() is :ended or is_awaited { 0 } else { max_frames - @recorded.size() }
+  only_pause_to_come = @turns.holder.is_called(name) and not @is_praying
+  frames_left = if @phase() is :ended or only_pause_to_come {
+    0
+  } else {
+    max_frames - @recorded.size()
+  }
+
   member = @members.at(name)
   estimate.catching_up(member.place, @recorded, name, member.chosen_speed, frames_left)
 }

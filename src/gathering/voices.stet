@@ -14,7 +14,8 @@ spec fn Gathering.judges_speech_by_level(self) -> Bool {
 spec fn Gathering.has_no_voice_from_the_past(self, earlier: Gathering) -> Bool {
   every number in earlier.recorded.size()..@recorded.size() {
     if @recorded.frame(number).voice is some(voice) {
-      earlier.turns.speaker == voice.speaker and earlier.is_hearing_the_present(voice.speaker)
+      earlier.turns.holder == :speaker(voice.speaker)
+        and earlier.is_hearing_the_present(voice.speaker)
     }
   }
 }
@@ -29,7 +30,7 @@ spec fn Gathering.is_hearing_the_present(self, name: Str) -> Bool {
 // **No word is lost.** A voice enters exactly if it's in turn, live and within its pace.
 spec fn Gathering.may_speak(self, name: Str, now: MonotonicTime) -> Bool {
   @phase() is :open
-    and @turns.speaker == name
+    and @turns.holder == :speaker(name)
     and @counts_as_live(name)
     and @timekeeper.is_within_pace(now)
 }
@@ -71,7 +72,7 @@ fn Gathering.speak(edit self, name: Str, samples: Samples, now: MonotonicTime) f
 
   if @phase() is not :open { fail :not_open }
   if @standing(name) is not :live { fail :behind }
-  if @turns.speaker != name { fail :not_your_turn }
+  if not @turns.holder.is_speaker(name) { fail :not_your_turn }
   if not @timekeeper.admit_voice(now) { fail :too_fast }
   if @is_praying { @timekeeper.forget_lead(now) }
 

@@ -10,30 +10,42 @@ const recent_frames = 10m / frame_duration
 pub data Estimate {
   behind_by: Duration,
   time_needed: Duration?,  // none if they wouldn't catch up in the time that's left
+  speed: Speed,            // at which it takes that long
 }
 
-// `frames_left` is the most that the gathering can still add for them to hear. That's 0 once it has
-// ended, or while it's waiting for them.
+// What the gathering will add for a listener to hear, while they're catching up.
+pub type Outlook = nothing_more | more(max_frames: Size)
+
 pub fn catching_up(
   listener: Place,
   recorded: Recording,
   name: Str,
   chosen: Speed,
-  frames_left: Size,
+  outlook: Outlook,
 ) -> Estimate {
-  behind_by = frame_duration * listener.lag(recorded, name)
-  to_play =
+  backlog =
     place.playing_time(listener.unconfirmed) + time_of_others(recorded, listener.next, name, chosen)
-  if frames_left == 0 { return Estimate { behind_by, time_needed: to_play } }
+  time_needed: Duration? = match outlook {
+    :nothing_more => backlog
+    :more(max_frames) => time_to_overtake(recorded, backlog, chosen, max_frames)
+  }
 
+  Estimate { behind_by: frame_duration * listener.lag(recorded, name), time_needed, speed: chosen }
+}
+
+// The gathering goes on while they listen, so only the time that's saved shortens the backlog.
+fn time_to_overtake(
+  recorded: Recording,
+  backlog: Duration,
+  chosen: Speed,
+  max_frames: Size,
+) -> Duration? {
   recent = min(recent_frames, recorded.size())
   saved = frame_duration * recent - time_from(recorded, recorded.size() - recent, chosen)
-  if saved == 0s { return Estimate { behind_by, time_needed: none } }
+  if saved == 0s { return none }
 
-  // The gathering goes on while they listen, so only the time that's saved shortens the backlog.
-  frames_needed = to_play * recent / saved
-  if frames_needed > frames_left { return Estimate { behind_by, time_needed: none } }
-  Estimate { behind_by, time_needed: frame_duration * frames_needed }
+  frames_needed = backlog * recent / saved
+  if frames_needed > max_frames { none } else { frame_duration * frames_needed }
 }
 
 // Like `time_from`, without the listener's own voice. Some of that may be trimmed too, as when

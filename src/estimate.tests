@@ -1,6 +1,6 @@
 import ./helpers { frame_of, recording_of }
 
-const plenty = 100_000
+const plenty = Outlook.more(100_000)
 
 test "in a gathering that keeps its rhythm, the estimate is right to within a sentence" {
   sentence = "S".repeat(150) + ".".repeat(each(40, 100, 300))
@@ -26,11 +26,11 @@ test "there's no estimate with no pauses to trim, or too few to catch up in the 
 
 test "after the end, the estimate is what's left to play, with marked silences in full" {
   recorded = recording_of("S".repeat(85) + ".".repeat(1000) + "P".repeat(400))
-  expect catching_up(Place.at_start(), recorded, "ann", 100, 0).time_needed == 10s
+  expect catching_up(Place.at_start(), recorded, "ann", 100, :nothing_more).time_needed == 10s
 }
 
-fn time_needed_at(speed: Speed, symbols: Str, frames_left: Size = plenty) -> Duration? {
-  catching_up(Place.at_start(), recording_of(symbols), "ann", speed, frames_left).time_needed
+fn time_needed_at(speed: Speed, symbols: Str, outlook: Outlook = plenty) -> Duration? {
+  catching_up(Place.at_start(), recording_of(symbols), "ann", speed, outlook).time_needed
 }
 
 test "above 100 a talk with no pauses has an estimate, if there's time left to catch up" {
@@ -38,13 +38,13 @@ test "above 100 a talk with no pauses has an estimate, if there's time left to c
   talk = "S".repeat(500)
   expect time_needed_at(speed, talk) is some(needed)
     and (needed - 20ms * frames_needed).abs() <= 20ms
-  expect time_needed_at(speed, talk, frames_left: frames_needed - 2) is none
+  expect time_needed_at(speed, talk, :more(frames_needed - 2)) is none
 }
 
 test "no speed gains on a prayer" {
   expect time_needed_at(200, "P".repeat(500)) is none
   expect time_needed_at(200, "S".repeat(500) + "P".repeat(500)) == 60s
-  expect time_needed_at(200, "S".repeat(500) + "P".repeat(500), frames_left: 0) == 15s
+  expect time_needed_at(200, "S".repeat(500) + "P".repeat(500), :nothing_more) == 15s
 }
 
 test "only the last ten minutes say how much the gathering will pray" {

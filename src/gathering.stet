@@ -4,7 +4,7 @@
 // Each part holds one subject's code, and its rules as spec functions. This file has the state and
 // the two steps that touch several subjects, and its claims say when each of those rules holds.
 import shared_state { SharedState, Table, Visitor }
-import ./estimate { Estimate }
+import ./estimate { Estimate, Outlook }
 import ./floor { Floor }
 import ./place { Place, SentFrame }
 import ./recording { Frame, Recording, Voice }

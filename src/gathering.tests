@@ -446,7 +446,7 @@ test "a member's own voice, loud or quiet, is in neither figure of their estimat
   call.run("lee", :lead(:pray))
   call.pass(45)
   call.run("lee", :lead(:end))
-  expect call.state.catch_up("lee") == Estimate { behind_by: 2s, time_needed: 2s }
+  expect call.state.catch_up("lee") == Estimate { behind_by: 2s, time_needed: 2s, speed: 100 }
 }
 
 test "a member's own last words don't keep them from another turn" {

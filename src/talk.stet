@@ -6,14 +6,13 @@ import tasks
 import server/auth_throttle
 import server/config
 import server/listener
+import ./feed { Feed }
 import ./gathering { Command, Gathering, Session }
 import ./protocol
 import ./refusal { Refusal }
-import ./sound { Speed, frame_duration, normal_speed }
-import ./update { View }
+import ./sound { frame_duration }
 
 const max_line_size = 1024
-const estimate_interval = 5s
 const ticked = tasks.Notify.new()
 
 // A voice is refused at 70% of the memory limit, but silence goes on being recorded. At 75% the
@@ -104,20 +103,19 @@ pub fn handle_connection(edit connection: listener.Connection, tokens: config.To
 
 // Runs the member's commands as they come, and sends them an update at each tick.
 fn converse(edit connection: listener.Connection, session: Session) {
-  var feed = Feed {}
+  var feed = Feed.new()
   loop {
-    if feed.is_due() {
-      lines = feed.next_lines(session) else return connection.send("bye replaced\n")
+    if feed.is_due(Ticks.current()) {
+      lines = next_lines(edit feed, session) else return connection.send("bye replaced\n")
       connection.send(lines)
     }
 
     connection.mark_idle()
-    line = connection.read_line_or(max_line_size, ticked, () => feed.is_due()) else continue
+    line = connection.read_line_or(max_line_size, ticked, () => feed.is_due(Ticks.current()))
+      else continue
     command = protocol.parse_command(line) else return connection.send("bye bad_line\n")
     run(session, command) catch reason { connection.send(protocol.refusal_line(reason)) }
-
-    // This doesn't wait for a tick, so each of several speeds in a row gets its own estimate.
-    if command is :speed(_) { feed.last_tick = none }
+    feed.note_command(command)
   }
 }
 
@@ -126,35 +124,11 @@ fn run(session: Session, command: Command) fails Refusal {
   shared_state.change(Shared, (state, _) => state.run(session, command, Clock.monotonic()))
 }
 
-// What one connection has been sent.
-type Feed {
-  told: View? = none,
-  last_speed: Speed = normal_speed,
-  last_tick: u32? = none,
-  next_estimate_at: MonotonicTime = MonotonicTime.distant_past(),
-}
-
-fn Feed.is_due(self) -> Bool { @last_tick != Ticks.current() }
-
 // Returns none if the session has been replaced.
-fn Feed.next_lines(edit self, session: Session) -> Text? {
+fn next_lines(edit feed: Feed, session: Session) -> Text? {
   now = Clock.monotonic()
-  var latest = try shared_state.change(Shared, (state, _) => state.deliver(session, now))
-
-  // A listener gets an estimate as soon as they fall behind or change their speed, and otherwise
-  // only now and then.
-  if @told?.standing == latest.view.standing
-      and @told?.chosen_speed == latest.view.chosen_speed
-      and now < @next_estimate_at {
-    latest.catch_up = none
-  } else {
-    @next_estimate_at = now + estimate_interval
-  }
-
-  lines = protocol.update_lines(latest, @told, edit @last_speed)
-  @told = latest.view
-  @last_tick = Ticks.current()
-  lines
+  latest = try shared_state.change(Shared, (state, _) => state.deliver(session, now))
+  feed.lines_for(latest, Ticks.current(), now)
 }
 
 pub fn send_goodbye(socket: net.Conn, reason: listener.EndReason) {

@@ -2,6 +2,7 @@
 // frame when each line comes.
 import codec
 import ./helpers { tone }
+import ./sound { Speed }
 
 with Shared = gathering.share(Gathering.new("lee", 100))
 
@@ -23,7 +24,7 @@ data Word { speaker: Text, samples: Text, is_marked: Bool }
 type Client {
   session: Session,
   owed: List<Word>,  // all that the others have said
-  feed: Feed = Feed {},
+  feed: Feed = Feed.new(),
   is_hasty: Bool = false,
   slows_down: Bool = false,   // whether it plays a frame at 100 if no later one is waiting
   round_trip: Duration = 0s,  // how much later the relay learns that a frame has been played
@@ -129,7 +130,7 @@ fn Room.join(edit self, name: Str) {
 fn Room.deliver(edit self, name: Str) {
   edit client = @clients[name]
   client.confirm()
-  lines = client.feed.next_lines(client.session) else panic("the session is current")
+  lines = next_lines(edit client.feed, client.session) else panic("the session is current")
   client.receive(lines)
   client.confirm()
 }

@@ -9,14 +9,13 @@ pub type Phase = waiting | open | ended
 // A listener has finished once the gathering has ended and they've heard all of it.
 pub type Standing = away | behind | live | finished
 
-// How things stand at present, whatever the listener is hearing.
+// How things stand at present, whatever the listener is hearing. Each field is a status line.
 pub data View {
   phase: Phase,
   is_praying: Bool,
   standing: Standing,
   holder: Holder,
   has_hand_up: Bool,
-  chosen_speed: Speed,
 }
 
 pub data NumberedFrame { number: Size, speed: Speed, frame: Frame }

@@ -157,6 +157,5 @@ fn Gathering.view(self, name: Str) -> View {
     standing: @standing(name),
     holder: @turns.holder,
     has_hand_up: @turns.hands.has(name),
-    chosen_speed: @members.at(name).chosen_speed,
   }
 }

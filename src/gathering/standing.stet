@@ -56,15 +56,15 @@ fn Gathering.standing(self, name: Str) -> Standing {
 
 fn Gathering.catch_up(self, name: Str) -> Estimate? {
   if @standing(name) is not :behind { return none }
-
-  // While everyone waits for this member there's only a pause to add, unless it's marked.
-  only_pause_to_come = @turns.holder.is_called(name) and not @is_praying
-  frames_left = if @phase() is :ended or only_pause_to_come {
-    0
-  } else {
-    max_frames - @recorded.size()
-  }
-
   member = @members.at(name)
-  estimate.catching_up(member.place, @recorded, name, member.chosen_speed, frames_left)
+  estimate.catching_up(member.place, @recorded, name, member.chosen_speed, @outlook_for(name))
+}
+
+fn Gathering.outlook_for(self, name: Str) -> Outlook {
+  if @phase() is :ended { return :nothing_more }
+
+  // While everyone waits for a called member there's only a pause, which is trimmed unless it's
+  // marked.
+  if @turns.holder.is_called(name) and not @is_praying { return :nothing_more }
+  :more(max_frames - @recorded.size())
 }

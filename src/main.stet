@@ -29,7 +29,7 @@ fn main() {
 
   Options { listen: address, leader, speech_level } = cli.read<Options>("relay")
   tokens = member_tokens.read_from_env()
-  if not tokens.names().all(name => protocol.is_name(name)) {
+  if not tokens.names().all(name => protocol.is_safe_to_send(name)) {
     fail config.exit_error(2, "each name in TOKENS has to be one word")
   }
 

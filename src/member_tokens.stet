@@ -1,10 +1,9 @@
 // Reads TOKENS, and refuses a token that a stranger could guess or its member couldn't send.
 import settings
 import server/config
-import ./protocol
+import ./protocol { max_token_size }
 
-const min_size = 16
-const max_size = 1000  // That leaves room in a line for `join` and a frame's number.
+const min_token_size = 16
 
 // An entry is known only by its place, counting from 1, since even its name may be a token.
 type Mistake = is_json | too_short(entry: Int) | too_long(entry: Int) | not_one_word(entry: Int)
@@ -56,9 +55,9 @@ fn first_mistake(list: [u8]) -> Mistake? {
   if list.trim_start().starts_with("\{") { return :is_json }
   for index, entry in list.split(',').list() {
     token = entry.cut(':').1 else continue
-    if token.size < min_size { return :too_short(index + 1) }
-    if token.size > max_size { return :too_long(index + 1) }
-    if not protocol.is_word(token) { return :not_one_word(index + 1) }
+    if token.size < min_token_size { return :too_short(index + 1) }
+    if token.size > max_token_size { return :too_long(index + 1) }
+    if not protocol.is_read_as_one_word(token) { return :not_one_word(index + 1) }
   }
 
   none
@@ -67,8 +66,8 @@ fn first_mistake(list: [u8]) -> Mistake? {
 fn describe(mistake: Mistake) -> LogLine {
   match mistake {
     :is_json => "it has to be name:token pairs separated by commas, and can't be JSON"
-    :too_short(entry) => "entry {entry} is too short: a token needs at least {min_size} bytes"
-    :too_long(entry) => "entry {entry} is too long: a token can have at most {max_size} bytes"
+    :too_short(entry) => "entry {entry} is too short: a token needs at least {min_token_size} bytes"
+    :too_long(entry) => "entry {entry} is too long: a token can have at most {max_token_size} bytes"
     :not_one_word(entry) =>
       "entry {entry} is not one word: a token has to be UTF-8, with no space, tab or line break"
   }

@@ -7,17 +7,28 @@ import ./refusal { Refusal }
 import ./sound { Samples, Speed }
 import ./update { NumberedFrame, Update, View }
 
-// A name is sent as one word of a line.
-pub fn is_name(name: Str) -> Bool { not name.is_empty() and name.bytes.all(byte => byte > ' ') }
+// ## What a line can carry
 
-expect is_name("Zoë") and not is_name(each("", "ann lee", "ann\n"))
+pub const max_line_size = 1024
+
+// The longest token has to fit in a line with `join`, two spaces, a frame's number of up to 17
+// digits and a carriage return.
+pub const max_token_size = max_line_size - 24
+
+// A token only comes in, so it just has to get through `parse_join` whole.
+pub fn is_read_as_one_word(token: [u8]) -> Bool {
+  not token.is_empty() and token.utf8() is not none and not token.any(byte => byte.is_space())
+}
+
+// A name also goes out, to clients that may split a line at other bytes than the relay does. So
+// this is stricter, and rules out every byte up to the space.
+pub fn is_safe_to_send(name: Str) -> Bool {
+  not name.is_empty() and name.bytes.all(byte => byte > ' ')
+}
+
+expect is_safe_to_send("Zoë") and not is_safe_to_send(each("", "ann lee", "ann\n"))
 
 // ## From a client
-
-// Whether a client's line could carry these bytes as one of its words.
-pub fn is_word(bytes: [u8]) -> Bool {
-  not bytes.is_empty() and bytes.utf8() is not none and not bytes.any(byte => byte.is_space())
-}
 
 // A connection's first line.
 pub data Join { token: Text, last_heard: Size? }

@@ -33,5 +33,12 @@ test "no line is both a join and a command" (line: List<u8>) {
 
 test "a word is exactly what a join line gives back as its token" (token: List<u8>) {
   request = parse_join(concat(["join ", token]))
-  expect is_word(token) == (request is some(join) and join.token.bytes == token)
+  expect is_read_as_one_word(token) == (request is some(join) and join.token.bytes == token)
+}
+
+test "a control byte is never safe in a name, though only white space splits a word" {
+  byte = u8(each(0..128))
+  word = "a{Char(byte)}z"
+  expect is_safe_to_send(word) == (byte > 32)
+  expect is_read_as_one_word(word) == (byte is not 9 | 10 | 12 | 13 | 32)
 }

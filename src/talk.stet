@@ -8,11 +8,10 @@ import server/config
 import server/listener
 import ./feed { Feed }
 import ./gathering { Command, Gathering, Session }
-import ./protocol
+import ./protocol { max_line_size }
 import ./refusal { Refusal }
 import ./sound { frame_duration }
 
-const max_line_size = 1024
 const ticked = tasks.Notify.new()
 
 // A voice is refused at 70% of the memory limit, but silence goes on being recorded. At 75% the

@@ -1,25 +1,17 @@
 // Fills the built relay's memory with a voice, in real time, which takes about seven minutes:
 //
 //     stet build && PROGRAM=tmp/main PORT=7400 stet run slow/full.stet
-import codec
 import net
 import tasks
 import server/listener { Connection }
-import /test/relay { parse_frame, read_line, with_connection, with_relay }
-
-// Reads a line, and confirms it at once if it's a frame.
-fn read_and_confirm(edit connection: Connection) -> Text {
-  line = read_line(edit connection)
-  if parse_frame(line) is some((number, _)) { connection.send("heard {number}\n") }
-  line
-}
+import /test/relay { loud_voice_line, parse_frame, read_and_confirm, with_connection, with_relay }
 
 // Speaks until that's refused, and then prays. Returns how many frames of speech were accepted.
 fn lead(edit connection: Connection) -> Int {
   connection.send("begin\nhand\n")
   while read_and_confirm(edit connection) != "floor taken leader" {}
 
-  voice = "voice {codec.base64(List.filled_by(640, index => u8(index % 100)))}\n"
+  voice = loud_voice_line()
   start = Clock.monotonic()
   var sent = 0, refused = 0
   while refused == 0 {

@@ -996,7 +996,7 @@ test "a listener who comes and goes hears every word once, and each prayer for a
   })
 }
 
-fn restart() {
+fn restart_relay() {
   send_sigterm()
   for name in ["lee", "ann"] { close(name) }
   scenarios.start([])
@@ -1011,7 +1011,7 @@ test "after a restart the old place is gone, and a client gets back in at the fi
     ann.play(100 - ann.played.size)
     expect ann.played.last()?.number == 99
 
-    restart()
+    restart_relay()
     expect send("tablet", "join secret-token-of-ann 99\n") == "bye not_sent\n"
     ann.connect()
     begin()
@@ -1023,7 +1023,7 @@ test "after a restart the old place is gone, and a client gets back in at the fi
 // Nothing is trimmed from a prayer, so a listener is sent every frame.
 fn begin_in_prayer() { _ = send("lee", "join secret-token-of-lee\nbegin\npray\n") }
 
-type Mishap = listen | drop(Few) | restart
+type Mishap = listen | drop(Few) | restart_relay
 type Mishaps = List<Mishap> where it.size <= 10
 
 test "whatever is lost, a client gets back in, and hears the present gathering from its start" (
@@ -1042,8 +1042,8 @@ test "whatever is lost, a client gets back in, and hears the present gathering f
           close("ann")
           ann.connect()
         }
-        :restart => {
-          restart()
+        :restart_relay => {
+          restart_relay()
           begin_in_prayer()
           ann.connect()
           expect ann.unplayed.first()?.number == 0
@@ -1057,7 +1057,7 @@ test "whatever is lost, a client gets back in, and hears the present gathering f
 }
 
 // What a client may try, to get ahead. It confirms frames that it hasn't had the time to play.
-type Haste = confirm | resume | restart | away | back | pause(Few)
+type Haste = confirm | rejoin_with_number | rejoin_without_number | away | back | pause(Few)
 type Hastes = List<Haste> where it.size <= 24
 
 test "whatever a client does, it's never sent more than a second ahead of real time" (
@@ -1072,20 +1072,20 @@ test "whatever a client does, it's never sent more than a second ahead of real t
     var numbers = frame_numbers(join("ann")), confirmed = -1
     for attempt in attempts {
       last = numbers[numbers.size - 1]
-      if attempt is :confirm | :resume { confirmed = last }
-      if attempt is :resume | :restart { close("ann") }
+      if attempt is :confirm | :rejoin_with_number { confirmed = last }
+      if attempt is :rejoin_with_number | :rejoin_without_number { close("ann") }
       if attempt is :pause(tenths) { wait(100ms * tenths) }
       arrived = frame_numbers(send("ann", match attempt {
         :confirm => "heard {last}\n"
-        :resume => "join secret-token-of-ann {last}\n"
-        :restart => "join secret-token-of-ann\n"
+        :rejoin_with_number => "join secret-token-of-ann {last}\n"
+        :rejoin_without_number => "join secret-token-of-ann\n"
         :away => "away\n"
         :back => "back\n"
         :pause(_) => ""
       }))
 
       // What was lost with a connection is sent again at once, and doesn't count twice.
-      if attempt is :restart {
+      if attempt is :rejoin_without_number {
         expect arrived.first() == confirmed + 1 and arrived.any(number => number >= last)
       }
 

@@ -21,7 +21,7 @@ data Word { speaker: Text, samples: Text, is_marked: Bool }
 
 // One connection. It plays each frame at the speed that it's told, unless it's hasty and confirms
 // them as they arrive.
-type Client {
+type TimedClient {
   session: Session,
   owed: List<Word>,  // all that the others have said
   feed: Feed = Feed.new(),
@@ -41,7 +41,7 @@ type Client {
 }
 
 // Whatever else a test looks at, this checks each frame's words and speed against the rules.
-fn Client.receive(edit self, text: Str) {
+fn TimedClient.receive(edit self, text: Str) {
   lines = text.lines()
   for index, line in lines {
     if not line.starts_with("frame ") { @notices.push(line) }
@@ -66,7 +66,7 @@ fn Client.receive(edit self, text: Str) {
 
 fn number_in(word: Str) -> Int { word.to_int() else panic("a number was expected") }
 
-fn Client.queue(edit self, number: Int, is_word: Bool, is_marked: Bool) {
+fn TimedClient.queue(edit self, number: Int, is_word: Bool, is_marked: Bool) {
   expect @told_speed == if @standing == "behind" and not is_marked { @asked_speed } else { 100 }
   expect @frames.size - @played_count < 50
 
@@ -81,7 +81,7 @@ fn Client.queue(edit self, number: Int, is_word: Bool, is_marked: Bool) {
   @frames.push(Arrival { number, is_word, is_marked, speed: @told_speed, at, played_at })
 }
 
-fn Client.confirm(edit self) {
+fn TimedClient.confirm(edit self) {
   if Clock.monotonic() - @confirmed_at < @confirm_interval { return }
   @confirmed_at = Clock.monotonic()
   while @frames.get(@played_count) is some(frame)
@@ -91,11 +91,17 @@ fn Client.confirm(edit self) {
   }
 }
 
-fn Client.plays(self) -> List<Text> { @notices.filter(line => line.starts_with("play ")) }
+fn TimedClient.plays(self) -> List<Text> { @notices.filter(line => line.starts_with("play ")) }
 
-fn Client.estimates(self) -> List<Text> { @notices.filter(line => line.starts_with("catch_up ")) }
+fn TimedClient.estimates(self) -> List<Text> {
+  @notices.filter(line => line.starts_with("catch_up "))
+}
 
-type Room { clients: Map<Text, Client> = Map(), words: List<Word> = [], is_praying: Bool = false }
+type Room {
+  clients: Map<Text, TimedClient> = Map(),
+  words: List<Word> = [],
+  is_praying: Bool = false,
+}
 
 // Ann joins and steps away. Then Lee begins, and takes the floor.
 fn Room.begin() -> Room {
@@ -111,7 +117,7 @@ fn Room.begin() -> Room {
 
 // A member who has been here before keeps the frames that they've played, and drops the rest.
 fn Room.join(edit self, name: Str) {
-  var client = Client {
+  var client = TimedClient {
     session: shared_state.change(Shared, (state, _) => state.join(name, Clock.monotonic())),
     owed: @words.filter(word => word.speaker != name),
   }
@@ -354,7 +360,7 @@ fn Room.with_distant_ann(round_trip: Duration, speed: Speed) -> Room {
   room
 }
 
-fn Client.count_gaps(self) -> Int {
+fn TimedClient.count_gaps(self) -> Int {
   var count = 0
   for at in 1..@frames.size {
     if @frames[at].at > @frames[at - 1].played_at { count += 1 }
@@ -400,11 +406,11 @@ fn Room.expect_floor(edit self, floors: [Text]) {
   }
 }
 
-fn Client.has_hand_up(self) -> Bool {
+fn TimedClient.has_hand_up(self) -> Bool {
   @notices.last_where(line => line.starts_with("hand ")) == "hand up"
 }
 
-fn Client.has_confirmed_every_word(self) -> Bool {
+fn TimedClient.has_confirmed_every_word(self) -> Bool {
   @frames[..@played_count].count(frame => frame.is_word) == @owed.size
 }
 

@@ -1,4 +1,5 @@
 // What the scripts share: starting the built relay, and talking to it.
+import codec
 import exec
 import net
 import settings
@@ -24,6 +25,18 @@ pub fn read_line(edit connection: Connection) -> Text { connection.read_line(200
 pub fn parse_frame(line: Str) -> (Int, Text)? {
   ["frame", number, kind, ..] = line.words().list() else return none
   (try number.to_int(), kind)
+}
+
+// Reads a line, and confirms it at once if it's a frame.
+pub fn read_and_confirm(edit connection: Connection) -> Text {
+  line = read_line(edit connection)
+  if parse_frame(line) is some((number, _)) { connection.send("heard {number}\n") }
+  line
+}
+
+// One frame that's loud enough to be speech.
+pub fn loud_voice_line() -> Text {
+  "voice {codec.base64(List.filled_by(640, index => u8(index % 100)))}\n"
 }
 
 // Runs `scenario` against a relay that "leader" leads, which then has to stop cleanly.

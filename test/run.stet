@@ -2,11 +2,12 @@
 // speaks, pauses, marks a silence and speaks again, while a hundred members join one after another.
 // A third of them ask for a higher speed. Before he speaks again, he calls on the first of them and
 // then on himself.
-import codec
 import net
 import tasks
 import server/listener { Connection }
-import ./relay { parse_frame, read_line, with_connection, with_relay }
+import ./relay {
+  loud_voice_line, parse_frame, read_and_confirm, read_line, with_connection, with_relay,
+}
 
 const member_count = 100
 const frames_per_sentence = 100
@@ -20,29 +21,27 @@ data Heard {
   hurried_count: Int = 0,
 }
 
-// Reads one of the leader's lines, and confirms it at once if it's a frame.
-fn read_and_confirm(edit connection: Connection) -> Text {
-  line = read_line(edit connection)
+// The leader confirms each frame at once, and is never refused.
+fn read_as_leader(edit connection: Connection) -> Text {
+  line = read_and_confirm(edit connection)
   if line.starts_with("refused") { panic("the leader was refused") }
-  if parse_frame(line) is some((number, _)) { connection.send("heard {number}\n") }
   line
 }
 
 fn wait_for(edit connection: Connection, wanted: Str, count: Int = 1) {
   var seen = 0
   while seen < count {
-    if read_and_confirm(edit connection).contains(wanted) { seen += 1 }
+    if read_as_leader(edit connection).contains(wanted) { seen += 1 }
   }
 }
 
 fn say_sentence(edit connection: Connection) {
-  samples = codec.base64(List.filled_by(640, index => u8(index % 100)))
   for _ in 0..frames_per_sentence / 10 {
-    connection.send("voice {samples}\n".repeat(10))
+    connection.send(loud_voice_line().repeat(10))
 
     // A speaker has to go on listening, or they'd fall behind.
     while connection.wait_for_input_or(tasks.Notify.new(), 150ms, () => false) is :input {
-      _ = read_and_confirm(edit connection)
+      _ = read_as_leader(edit connection)
     }
   }
 }

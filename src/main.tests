@@ -9,6 +9,7 @@ import ./helpers { tone }
 with scenarios
 
 const members: List<Text> = ["lee", "ann", "bob", "cy", "dee"]
+
 const tokens = "TOKENS=" + members.map(name => "{name}:secret-token-of-{name}").join(",")
 
 // Starts a relay that Lee leads, and runs `scenario` against it.
@@ -173,20 +174,14 @@ test "a voice of the wrong size is a bad line" {
 test "a latecomer who confirms frames without playing them still gets them in real time" {
   with_relay(() => {
     begin()
-    var lines = receive("lee")
-    for _ in 0..30 {
-      confirmation = frame_numbers(lines).last().map(number => "heard {number}\n") else ""
-      lines = send("lee", confirmation + voice_line(1000).repeat(7))
-      expect not lines.contains("refused")
-    }
+    var lee = Client("lee"), ann = Client("ann")
+    lee.exchange("")
+    for _ in 0..30 { lee.keep_up(voice_line(1000).repeat(7)) }
 
     since = checkpoint()
-    var numbers = frame_numbers(join("ann"))
-    for _ in 0..5 {
-      numbers.append(frame_numbers(send("ann", "heard {numbers[numbers.size - 1]}\n")))
-    }
-
-    expect 75 <= numbers.size <= 50 + (checkpoint().at - since.at) / 20
+    ann.connect()
+    for _ in 0..5 { ann.keep_up() }
+    expect 75 <= ann.frames().size <= 50 + (checkpoint().at - since.at) / 20
     expect send("ann", voice_line(1000)).contains("refused behind\n")
   })
 }
@@ -198,14 +193,14 @@ test "reconnecting doesn't get a latecomer to the present any sooner" {
     wait(20s)
 
     since = checkpoint()
-    var numbers = frame_numbers(join("ann"))
+    var ann = Client("ann")
+    ann.connect()
     for _ in 0..10 {
-      close("ann")
-      last = numbers[numbers.size - 1]
-      numbers.append(frame_numbers(send("ann", "join secret-token-of-ann {last}\n")))
+      ann.play_all()
+      ann.reconnect()
     }
 
-    expect 100 <= numbers.size <= 50 + (checkpoint().at - since.at) / 20
+    expect 100 <= ann.frames().size <= 50 + (checkpoint().at - since.at) / 20
   })
 }
 
@@ -251,13 +246,14 @@ test "a latecomer is told when they'll catch up, at once and then every five sec
 test "a voice that outruns the clock is refused" {
   with_relay(() => {
     begin()
-    var lines = receive("lee")
+    var lee = Client("lee", may_be_refused: true)
+    lee.exchange("")
     for _ in 0..6 {
-      confirmation = frame_numbers(lines).last().map(number => "heard {number}\n") else ""
-      lines = send("lee", confirmation + voice_line(1000).repeat(30))
+      lee.lines.clear()
+      lee.keep_up(voice_line(1000).repeat(30))
     }
 
-    expect lines.contains("refused too_fast\n")
+    expect lee.lines.contains("refused too_fast\n")
   })
 }
 
@@ -269,13 +265,10 @@ test "frames that arrive at once are all heard, up to two seconds of them" {
     expect not reply.contains("behind")
     expect reply.count("refused too_fast\n") == frames - recorded
 
-    var lines = join("ann")
-    for _ in 0..20 {
-      last = frame_numbers(lines).last() else panic("no frame was sent")
-      lines.add(send("ann", "heard {last}\n"))
-    }
-
-    expect lines.count(" speech lee ") == recorded
+    var ann = Client("ann")
+    ann.connect()
+    for _ in 0..20 { ann.keep_up() }
+    expect ann.lines.count(" speech lee ") == recorded
   })
 }
 
@@ -306,8 +299,6 @@ test "the relay starts only with a speech level from 1 to 32,767" {
   })
 }
 
-// ## Choosing a speed
-
 test "a speed is from 100 to 200, and may be chosen at any time" {
   with_relay(() => {
     _ = join("lee")
@@ -326,13 +317,11 @@ test "a latecomer is told their speed just before a frame, and a new connection 
     wait(1s)
     _ = send("lee", "amen\n" + voice_line(1000).repeat(50))
 
-    var lines = join("ann") + send("ann", "speed 150\n")
-    for _ in 0..3 {
-      last = frame_numbers(lines).last() else panic("no frame was sent")
-      lines.add(send("ann", "heard {last}\n"))
-    }
-
-    expect lines.count("play ") == 1 and lines.contains("play 150\nframe ")
+    var ann = Client("ann")
+    ann.connect()
+    ann.exchange("speed 150\n")
+    for _ in 0..3 { ann.keep_up() }
+    expect ann.lines.count("play ") == 1 and ann.lines.contains("play 150\nframe ")
 
     replay = send("tablet", "join secret-token-of-ann\n")
     expect replay.contains(" speech lee ") and not replay.contains("play ")
@@ -358,25 +347,14 @@ test "a speed that isn't a whole number is a bad line" {
   })
 }
 
-// ## Calling on someone
-
-// A connection that confirms each frame soon after it arrives.
-type Seat { connection: Text, unread: Text = "", last_frame: Int? = none }
-
-fn Seat.exchange(edit self, text: Str) {
-  lines = send(@connection, (@last_frame.map(last => "heard {last}\n") else "") + text)
-  @last_frame = frame_numbers(lines).last() else @last_frame
-  @unread.add(lines)
-}
-
 // The members who are connected, and who all keep listening.
-type Circle { seats: List<Seat> }
+type Circle { clients: List<Client> }
 
 // Ann, Bob and Cy join before Lee begins. Dee never joins.
 fn Circle.before_begin() -> Circle {
   present = members[..4]
   for name in present { _ = join(name) }
-  Circle { seats: present.map(name => Seat { connection: name }) }
+  Circle { clients: present.map(name => Client(name, may_be_refused: true)) }
 }
 
 fn Circle.begin() -> Circle {
@@ -387,17 +365,17 @@ fn Circle.begin() -> Circle {
 
 // Forgets what has arrived so far, sends text on one connection, and gives it time to take effect.
 fn Circle.send(edit self, connection: Str, text: Str) {
-  for edit seat in @seats { seat.unread.clear() }
+  for edit client in @clients { client.lines.clear() }
   tasks.each(
-    edit @seats,
-    (_, seat) => seat.exchange(if seat.connection == connection { text } else { "" }),
+    edit @clients,
+    (_, client) => client.keep_up(if client.connection == connection { text } else { "" }),
   )
   @pass(500ms)
 }
 
 fn Circle.pass(edit self, time: Duration) {
   end = checkpoint().at + time.ms()
-  while checkpoint().at < end { tasks.each(edit @seats, (_, seat) => seat.exchange("")) }
+  while checkpoint().at < end { tasks.each(edit @clients, (_, client) => client.keep_up()) }
 }
 
 // Lee calls on a member, after two seconds in which nobody has spoken.
@@ -408,13 +386,14 @@ fn Circle.call(edit self, name: Str) {
 
 fn Circle.hang_up(edit self, connection: Str) {
   close(connection)
-  @seats.retain(seat => seat.connection != connection)
+  @clients.retain(client => client.connection != connection)
   @send("lee", "")
 }
 
 // What a connection has received since the last `send`.
 fn Circle.lines(self, connection: Str) -> Text {
-  @seats.first_where(seat => seat.connection == connection)?.unread else panic("it's connected")
+  @clients.first_where(client => client.connection == connection)?.lines
+    else panic("it's connected")
 }
 
 // The same, without the frames.
@@ -425,16 +404,16 @@ fn Circle.notices(self, connection: Str) -> List<Text> {
 // Expects that everyone was told this of the floor and nothing else, apart from one member whose
 // hand came down too.
 fn Circle.expect_floor(self, floor: Str, hand_down: Str = "") {
-  for seat in @seats {
-    hand: List<Text> = if seat.connection == hand_down { ["hand down"] } else { [] }
-    expect @notices(seat.connection) == hand + ["floor {floor}"]
+  for client in @clients {
+    hand: List<Text> = if client.connection == hand_down { ["hand down"] } else { [] }
+    expect @notices(client.connection) == hand + ["floor {floor}"]
   }
 }
 
 // Expects that one connection got this reply, and that nobody was told anything else.
 fn Circle.expect_only(self, connection: Str, reply: [Text]) {
-  for seat in @seats {
-    expect @notices(seat.connection) == if seat.connection == connection { reply } else { [] }
+  for client in @clients {
+    expect @notices(client.connection) == if client.connection == connection { reply } else { [] }
   }
 }
 
@@ -505,7 +484,7 @@ test "only a member of exactly that name, who's connected and not away, can be c
 test "a member whose old connection was replaced can be called on, until the new one ends" {
   with_relay(() => {
     var circle = Circle.begin()
-    circle.seats[1] = Seat { connection: "tablet" }
+    circle.clients[1] = Client { ..Client("ann"), connection: "tablet" }
     circle.send("tablet", "join secret-token-of-ann\n")
     expect receive("ann").ends_with("bye replaced\n")
     circle.call("ann")
@@ -559,10 +538,13 @@ test "a call that races with the speaker's done and a raised hand still gives th
     var circle = Circle.begin()
     circle.send("bob", "hand\n")
     lines: List<Text> = ["call ann\n", "hand\n", "done\n", "call cy\n"]
-    simulate(only: [], () => tasks.each(edit circle.seats, (at, seat) => seat.exchange(lines[at])))
+    simulate(
+      only: [],
+      () => tasks.each(edit circle.clients, (at, client) => client.keep_up(lines[at])),
+    )
     circle.pass(500ms)
-    for seat in circle.seats {
-      notices = circle.notices(seat.connection)
+    for client in circle.clients {
+      notices = circle.notices(client.connection)
       expect notices.last_where(line => line.starts_with("floor ")) == "floor taken ann"
       expect not notices.has("floor taken cy")
     }
@@ -578,11 +560,11 @@ test "a member who hangs up just as they're called on doesn't hold the floor" {
     var circle = Circle.begin()
     circle.send("lee", "hand\n")
     circle.send("bob", "hand\n")
-    _ = circle.seats.remove(1)
+    _ = circle.clients.remove(1)
     _ = simulate(
       only: [],
       () => tasks.all(
-        () => circle.seats[0].exchange("call ann\n"),
+        () => circle.clients[0].keep_up("call ann\n"),
         () => {
           _ = tasks.sleep(each(0ms, 1ms, 30ms))
           close("ann")
@@ -596,8 +578,6 @@ test "a member who hangs up just as they're called on doesn't hold the floor" {
     expect notices == ["refused not_here"] or notices.last() == "floor taken bob"
   })
 }
-
-// ## Hands, and commands that find nothing to do
 
 test "hands that are raised before the gathering begins wait for it, in order" {
   with_relay(() => {
@@ -649,7 +629,10 @@ test "a command that finds nothing to do isn't refused, and tells nobody anythin
     circle.send("ann", "back\ndone\n")
     circle.expect_only("ann", [])
     for line in ["amen\n", "next\n", "pray\n", "pray\n", "amen\n"] {
-      tasks.each(edit circle.seats, (at, seat) => seat.exchange(if at == 0 { line } else { "" }))
+      tasks.each(
+        edit circle.clients,
+        (at, client) => client.keep_up(if at == 0 { line } else { "" }),
+      )
     }
 
     circle.pass(500ms)
@@ -675,20 +658,18 @@ test "the end closes a prayer, a turn and the line, and nothing opens them again
   })
 }
 
-// ## A `next` that comes too soon
-
 test "a next that races with the end of a turn leaves the following member their turn" {
   with_relay(() => {
     var circle = Circle.begin()
     for name in ["ann", "bob", "cy"] { circle.send(name, "hand\n") }
-    _ = circle.seats.remove(1)
+    _ = circle.clients.remove(1)
     (delay, is_hang_up) = (each(0ms, 1ms, 80ms), each(false, true))
     _ = simulate(
       only: [],
       () => tasks.all(
         () => {
           _ = tasks.sleep(delay)
-          circle.seats[0].exchange("next\n")
+          circle.clients[0].keep_up("next\n")
         },
         () => if is_hang_up { close("ann") } else { _ = send("ann", "done\n") },
       ),
@@ -699,8 +680,6 @@ test "a next that races with the end of a turn leaves the following member their
     expect circle.notices("cy") == ["hand up", "floor taken bob"]
   })
 }
-
-// ## Which tokens the relay starts with
 
 // Starts a relay with `list` as its TOKENS, and gives it time to listen or to exit.
 fn with_tokens(list: Str, scenario: fn(HostProcess)) {
@@ -823,7 +802,9 @@ test "the relay won't start with one token for two members, and doesn't print it
 
 // A name may come twice, and may be long enough to pass for a token.
 type Holder = lee | ann | the_reverend_annabelle
+
 type TokenSize = Int where 0 <= it <= 40
+
 type Roster = List<(Holder, TokenSize)> where it.size <= 4
 
 // Each entry's token has a letter of its own, so that none is repeated.
@@ -853,8 +834,11 @@ test "the relay never listens while any token is under 16 bytes, however it's li
 
 // A token of letters, on either side of what a line can hold, with anything at all put among them.
 type Oddity = nothing | byte(u8) | char(Char)
+
 type LetterCount = Int where 0 <= it <= 1100
+
 data OddToken { before: LetterCount, oddity: Oddity, after: Few }
+
 type OddTokens = List<OddToken> where it.size <= 3
 
 fn OddToken.bytes(self, index: Int) -> List<u8> {
@@ -894,18 +878,28 @@ test "if the relay starts, every token joins and reconnects, and either way none
   })
 }
 
-// ## Whole conversations, as the clients see them
-
 data HeardFrame { number: Int, kind: Text, samples: Text? }
 
-// A client that keeps to README.md.
-type Client { name: Text, unplayed: List<HeardFrame> = [], played: List<HeardFrame> = [] }
+// A client that keeps to README.md. Unless it `may_be_refused`, a refusal fails the test.
+data Client {
+  name: Text,
+  connection: Text,
+  may_be_refused: Bool,
+  lines: Text = "",  // all that has arrived
+  unplayed: List<HeardFrame> = [],
+  played: List<HeardFrame> = [],
+}
 
-fn Client.exchange(edit self, text: Str) { @receive(send(@name, text)) }
+fn Client.new(name: Str, may_be_refused: Bool = false) -> Client {
+  Client { name, connection: name, may_be_refused }
+}
 
-fn Client.receive(edit self, lines: Str) {
-  for line in lines.lines() {
-    expect not line.starts_with("refused") and not line.starts_with("bye")
+fn Client.exchange(edit self, text: Str) { @take_in(send(@connection, text)) }
+
+fn Client.take_in(edit self, reply: Str) {
+  @lines.add(reply)
+  for line in reply.lines() {
+    expect (@may_be_refused or not line.starts_with("refused")) and not line.starts_with("bye")
     words = line.words().list()
     ["frame", digits, kind, ..] = words else continue
     number = digits.to_int() else panic("a frame has a number")
@@ -917,22 +911,32 @@ fn Client.play(edit self, frames: Int) {
   for _ in 0..min(frames, @unplayed.size) { @played.push(@unplayed.remove(0)) }
 }
 
-// Plays all that has arrived, confirms it, and sends `text`.
+fn Client.play_all(edit self) { @play(@unplayed.size) }
+
+// Plays all that has arrived, which takes no time, and confirms it along with `text`.
 fn Client.keep_up(edit self, text: Str = "") {
-  @play(@unplayed.size)
+  @play_all()
   @exchange((@played.last().map(last => "heard {last.number}\n") else "") + text)
 }
 
+// Joins, after the last frame that it has played if the relay still knows of that one.
 fn Client.connect(edit self) {
   @unplayed.clear()
   resume = @played.last().map(last => " {last.number}") else ""
-  reply = send(@name, "join secret-token-of-{@name}{resume}\n")
-  if reply != "bye not_sent\n" { return @receive(reply) }
+  reply = send(@connection, "join secret-token-of-{@name}{resume}\n")
+  if reply != "bye not_sent\n" { return @take_in(reply) }
 
-  close(@name)
+  close(@connection)
   @played.clear()
-  @receive(join(@name))
+  @connect()
 }
+
+fn Client.reconnect(edit self) {
+  close(@connection)
+  @connect()
+}
+
+fn Client.frames(self) -> List<HeardFrame> { @played + @unplayed }
 
 fn Client.of_kind(self, kind: Str) -> List<HeardFrame> {
   @played.filter(frame => frame.kind == kind)
@@ -943,6 +947,7 @@ type Few = Int where 0 <= it <= 8
 // Lee speaks and marks silences, while Ann comes and goes. `drop` plays some frames, and then loses
 // the connection before confirming them.
 type Event = speak(Few) | pray | amen | listen | away | back | drop(Few)
+
 type Events = List<Event> where it.size <= 24
 
 test "a listener who comes and goes hears every word once, and each prayer for as long as it took" (
@@ -950,7 +955,7 @@ test "a listener who comes and goes hears every word once, and each prayer for a
 ) {
   set_time_limit(120s)
   with_relay(() => {
-    var lee = Client { name: "lee" }, ann = Client { name: "ann" }
+    var lee = Client("lee"), ann = Client("ann")
     var spoken = List<Text?>(), prayed_ms = 0, words_in_prayer = 0, is_praying = false
     lee.connect()
     lee.exchange("begin\nhand\n")
@@ -975,8 +980,7 @@ test "a listener who comes and goes hears every word once, and each prayer for a
         :back => ann.exchange("back\n")
         :drop(frames) => {
           ann.play(frames)
-          close("ann")
-          ann.connect()
+          ann.reconnect()
         }
       }
 
@@ -1004,10 +1008,10 @@ fn restart_relay() {
 
 test "after a restart the old place is gone, and a client gets back in at the first frame" {
   with_relay(() => {
-    var ann = Client { name: "ann" }
+    var ann = Client("ann")
     ann.connect()
     begin()
-    while ann.played.size + ann.unplayed.size < 100 { ann.keep_up() }
+    while ann.frames().size < 100 { ann.keep_up() }
     ann.play(100 - ann.played.size)
     expect ann.played.last()?.number == 99
 
@@ -1024,6 +1028,7 @@ test "after a restart the old place is gone, and a client gets back in at the fi
 fn begin_in_prayer() { _ = send("lee", "join secret-token-of-lee\nbegin\npray\n") }
 
 type Mishap = listen | drop(Few) | restart_relay
+
 type Mishaps = List<Mishap> where it.size <= 10
 
 test "whatever is lost, a client gets back in, and hears the present gathering from its start" (
@@ -1031,7 +1036,7 @@ test "whatever is lost, a client gets back in, and hears the present gathering f
 ) {
   set_time_limit(120s)
   with_relay(() => {
-    var ann = Client { name: "ann" }
+    var ann = Client("ann")
     begin_in_prayer()
     ann.connect()
     for mishap in mishaps {
@@ -1039,8 +1044,7 @@ test "whatever is lost, a client gets back in, and hears the present gathering f
         :listen => ann.keep_up()
         :drop(frames) => {
           ann.play(frames)
-          close("ann")
-          ann.connect()
+          ann.reconnect()
         }
         :restart_relay => {
           restart_relay()
@@ -1050,7 +1054,7 @@ test "whatever is lost, a client gets back in, and hears the present gathering f
         }
       }
 
-      frames = ann.played + ann.unplayed
+      frames = ann.frames()
       expect not frames.is_empty() and every at in 0..frames.size { frames[at].number == at }
     }
   })
@@ -1058,6 +1062,7 @@ test "whatever is lost, a client gets back in, and hears the present gathering f
 
 // What a client may try, to get ahead. It confirms frames that it hasn't had the time to play.
 type Haste = confirm | rejoin_with_number | rejoin_without_number | away | back | pause(Few)
+
 type Hastes = List<Haste> where it.size <= 24
 
 test "whatever a client does, it's never sent more than a second ahead of real time" (
@@ -1069,33 +1074,37 @@ test "whatever a client does, it's never sent more than a second ahead of real t
     wait(20s)
 
     since = checkpoint()
-    var numbers = frame_numbers(join("ann")), confirmed = -1
+    var ann = Client("ann")
+    ann.connect()
     for attempt in attempts {
-      last = numbers[numbers.size - 1]
-      if attempt is :confirm | :rejoin_with_number { confirmed = last }
-      if attempt is :rejoin_with_number | :rejoin_without_number { close("ann") }
-      if attempt is :pause(tenths) { wait(100ms * tenths) }
-      arrived = frame_numbers(send("ann", match attempt {
-        :confirm => "heard {last}\n"
-        :rejoin_with_number => "join secret-token-of-ann {last}\n"
-        :rejoin_without_number => "join secret-token-of-ann\n"
-        :away => "away\n"
-        :back => "back\n"
-        :pause(_) => ""
-      }))
+      match attempt {
+        :confirm => ann.keep_up()
+        :rejoin_with_number => {
+          ann.play_all()
+          ann.reconnect()
+        }
+        :rejoin_without_number => {
+          last = ann.frames().last()?.number else panic("she has been sent a frame")
+          close("ann")
+          ann.unplayed.clear()
+          ann.exchange("join secret-token-of-ann\n")
 
-      // What was lost with a connection is sent again at once, and doesn't count twice.
-      if attempt is :rejoin_without_number {
-        expect arrived.first() == confirmed + 1 and arrived.any(number => number >= last)
+          // What was lost with a connection is sent again at once, and doesn't count twice.
+          expect ann.unplayed.first()?.number == (ann.played.last()?.number else -1) + 1
+          expect ann.unplayed.any(frame => frame.number >= last)
+        }
+        :away => ann.exchange("away\n")
+        :back => ann.exchange("back\n")
+        :pause(tenths) => {
+          wait(100ms * tenths)
+          ann.exchange("")
+        }
       }
 
-      numbers.append(arrived.filter(number => number > last))
-      expect numbers.size <= 50 + (checkpoint().at - since.at) / 20
+      expect ann.frames().size <= 50 + (checkpoint().at - since.at) / 20
     }
   })
 }
-
-// ## When memory runs short
 
 test "a voice is refused when memory is short, and none of it is recorded" {
   with_relay(() => {

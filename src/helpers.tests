@@ -2,6 +2,10 @@
 import ./recording { Frame, Recording, Voice }
 import ./sound { Samples }
 
+// Small counts, for generated tests.
+pub type Few = Int where 0 <= it <= 8
+pub type Frames = Int where 0 <= it <= 90
+
 // A square wave, whose root mean square around `offset` is `amplitude`.
 pub fn tone(amplitude: Int, offset: Int = 0) -> Samples {
   var bytes = List<u8>()

@@ -4,7 +4,7 @@ import runtime
 import system
 import tasks
 import server/scenarios { HostProcess, checkpoint, close, send_sigterm, wait, write_bytes }
-import ./helpers { tone }
+import ./helpers { Few, tone }
 
 with scenarios
 
@@ -941,8 +941,6 @@ fn Client.frames(self) -> List<HeardFrame> { @played + @unplayed }
 fn Client.of_kind(self, kind: Str) -> List<HeardFrame> {
   @played.filter(frame => frame.kind == kind)
 }
-
-type Few = Int where 0 <= it <= 8
 
 // Lee speaks and marks silences, while Ann comes and goes. `drop` plays some frames, and then loses
 // the connection before confirming them.

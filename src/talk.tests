@@ -1,7 +1,7 @@
 // These tests exchange the protocol's lines with no network in between, so they can tell to the
 // frame when each line comes.
 import codec
-import ./helpers { tone }
+import ./helpers { Frames, tone }
 import ./sound { Speed }
 
 with Shared = gathering.share(Gathering.new("lee", 100))
@@ -686,8 +686,6 @@ test "a call changes nobody else's estimate, nor the called member's during a pr
 }
 
 // ## Anything at all
-
-type Frames = Int where 0 <= it <= 80
 
 type Event = talk(Frames) | pause(Frames) | pray | amen | speed(Speed) | away | back | reconnect
 

@@ -2,9 +2,9 @@
 // they're sent in real time. Each part's tests use it, and the one test here mixes all subjects.
 import ./helpers { Frames, tone }
 
-type Person = lee | ann | bob
+pub type Person = lee | ann | bob
 
-type Device {
+pub data Device {
   session: Session,
   is_playing: Bool = true,
   buffer: Deque<NumberedFrame> = Deque(),
@@ -12,7 +12,7 @@ type Device {
 }
 
 // A gathering, with its clock and its members' devices.
-type Meeting { state: Gathering, now: MonotonicTime, devices: Map<Text, Device> = Map() }
+pub data Meeting { state: Gathering, now: MonotonicTime, devices: Map<Text, Device> = Map() }
 
 // Lee leads, and these members are there from the start too.
 fn Meeting.begin(names: [Str]) -> Meeting {
@@ -31,7 +31,7 @@ fn Meeting.begin_with_lee_speaking() -> Meeting {
 }
 
 // Ann has just joined, this far into Lee's talk. Her hand is up, and Bob's is up after hers.
-fn Meeting.begin_with_ann_behind(by: Duration) -> Meeting {
+pub fn Meeting.begin_with_ann_behind(by: Duration) -> Meeting {
   var meeting = Meeting.begin(["bob", "cal"])
   _ = meeting.speaker_after("lee", :hand)
   meeting.talk("lee", by / 20ms)
@@ -41,16 +41,18 @@ fn Meeting.begin_with_ann_behind(by: Duration) -> Meeting {
   meeting
 }
 
-fn Meeting.join(edit self, name: Str) {
+pub fn Meeting.join(edit self, name: Str) {
   played = copy @devices.get(name)?.played else []
   @devices[name] = Device { session: @state.join(name, @now), played }
 }
 
-fn Meeting.run(edit self, name: Str, command: Command) {
+pub fn Meeting.hang_up(edit self, name: Str) { @state.leave(@devices[name].session, @now) }
+
+pub fn Meeting.run(edit self, name: Str, command: Command) {
   @state.run(@devices[name].session, command, @now)
 }
 
-fn Meeting.pass(edit self, frames: Int) {
+pub fn Meeting.pass(edit self, frames: Int) {
   for _ in 0..frames {
     @now += 20ms
     @state.tick(@now)
@@ -102,6 +104,8 @@ fn Meeting.words_heard(self, name: Str) -> List<Size> {
 }
 
 fn Meeting.view(self, name: Str) -> View { @state.view(name) }
+
+pub fn Meeting.floor(self) -> Floor { @state.turns }
 
 fn Meeting.speaker_seen_by(self, name: Str) -> Text? {
   if @view(name).holder is :speaker(speaker) { speaker } else { none }
@@ -211,66 +215,5 @@ test "everyone hears every word once and in order, and before they speak" (steps
   meeting.pass(meeting.state.recorded.size() + 1)
   for name, words in owed {
     expect meeting.words_heard(name) == words and meeting.view(name).standing is :finished
-  }
-}
-
-// ## When `next` is too soon
-
-// `freeze` stops the device of whoever has the turn or the call, until they lose it.
-type Move = pass(Frames) | freeze | next | call(Person) | own(Person, OwnMove)
-
-type OwnMove = hand | done | away | back | reconnect | hang_up | stall | resume
-
-// Does something other than `next` or `call`, and notes the time if that ends a turn or a call.
-fn Meeting.watch(edit self, edit stopped_at: MonotonicTime, act: fn(edit Meeting) fails Refusal) {
-  earlier = copy @state.turns.holder.member()
-  act(edit self)
-  if earlier is not none and @state.turns.holder.member() != earlier { stopped_at = @now }
-}
-
-fn Meeting.make_move(edit self, name: Str, move: OwnMove) {
-  match move {
-    :hand => @run(name, :hand)
-    :done => @run(name, :done)
-    :away => @run(name, :away)
-    :back => @run(name, :back)
-    :reconnect => @join(name)
-    :hang_up => @state.leave(@devices[name].session, @now)
-    :stall | :resume => @devices[name].is_playing = move is :resume
-  }
-}
-
-test "however a turn or a call ends by itself, next does nothing for just a second" (
-  moves: List<Move>,
-) {
-  set_time_limit(120s)
-  var meeting = Meeting.begin_with_ann_behind(1s), stopped_at = meeting.now - 1h
-  for move in moves {
-    match move {
-      :pass(frames) => for _ in 0..frames {
-        meeting.watch(edit stopped_at, watched => watched.pass(1))
-      }
-      :freeze => if copy meeting.state.turns.holder.member() is some(name) {
-        meeting.devices[name].is_playing = false
-        while meeting.state.turns.holder.member() == name {
-          meeting.watch(edit stopped_at, watched => watched.pass(1))
-        }
-
-        meeting.devices[name].is_playing = true
-      }
-      :own(person, own) =>
-        meeting.watch(edit stopped_at, watched => watched.make_move(person.name, own))
-      :call(person) => meeting.run("lee", :lead(:call(person.name))) catch :not_here {}
-      :next => {
-        earlier = copy meeting.state.turns
-        var refusal = ""
-        meeting.run("lee", :lead(:next)) catch reason { refusal = reason.name }
-        if meeting.now - stopped_at < 1s {
-          expect refusal == "too_soon" and meeting.state.turns == earlier
-        } else {
-          expect refusal == "" and meeting.state.turns.holder is :nobody
-        }
-      }
-    }
   }
 }

@@ -20,7 +20,7 @@ test "a member is here while their newest connection lasts, unless they're away"
   meeting.join("ann")
   meeting.state.leave(replaced, meeting.now)
   expect meeting.state.is_here("ann")
-  meeting.state.leave(meeting.devices["ann"].session, meeting.now)
+  meeting.hang_up("ann")
   expect not meeting.state.is_here("ann")
   meeting.join("ann")
   expect meeting.state.is_here("ann")

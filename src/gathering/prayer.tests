@@ -45,7 +45,7 @@ test "a mark is the leader's alone to lift, and outlasts their connection" {
   var meeting = Meeting.begin(["ann"])
   expect meeting.run("ann", :lead(:pray)) fails :not_leader
   meeting.run("lee", :lead(:pray))
-  meeting.state.leave(meeting.devices["lee"].session, meeting.now)
+  meeting.hang_up("lee")
   expect meeting.run("ann", :lead(:amen)) fails :not_leader
   expect meeting.view("ann").is_praying
 }

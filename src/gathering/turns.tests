@@ -144,7 +144,7 @@ test "a latecomer gives up a call in the ways that she'd give up a turn" {
     "done" => meeting.run("ann", :done)
     "away" => meeting.run("ann", :away)
     "reconnect" => meeting.join("ann")
-    else => meeting.state.leave(meeting.devices["ann"].session, meeting.now)
+    else => meeting.hang_up("ann")
   }
 
   meeting.pass(1)

@@ -38,11 +38,11 @@ fn Feed.is_estimate_due(self, guess: Estimate, now: MonotonicTime) -> Bool {
 pub fn Feed.lines_for(edit self, take latest: Update, tick: u32, now: MonotonicTime) -> Text {
   match latest.catch_up {
     none => @last_estimate = none
-    some(guess) if @is_estimate_due(guess, now) => @last_estimate = SentEstimate {
-      at: now,
-      speed: guess.speed,
+    some(guess) => if @is_estimate_due(guess, now) {
+      @last_estimate = SentEstimate { at: now, speed: guess.speed }
+    } else {
+      latest.catch_up = none
     }
-    some(_) => latest.catch_up = none
   }
 
   lines = protocol.update_lines(latest, @told, edit @last_speed)

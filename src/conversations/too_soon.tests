@@ -149,7 +149,10 @@ test "a next that races with the end of a turn leaves the following member their
     )
     circle.pass(500ms)
 
-    // Either `next` came first and ended Ann's turn, or it was refused.
-    expect circle.notices("cy") == ["hand up", "floor taken bob"]
+    // Either `next` came first and ended Ann's turn, or it was refused. The floor is then free
+    // until the next tick, which Cy sees if his update is made in between.
+    notices = circle.notices("cy")
+    expect notices == ["hand up", "floor taken bob"]
+      or notices == ["hand up", "floor free", "floor taken bob"]
   })
 }
